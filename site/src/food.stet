@@ -1,0 +1,64 @@
+// The three foods, mixtures of them, and what a donkey thinks they're worth.
+
+pub table Food | title: Str | singular: Str | plural: Str {
+  hay          | "Hay"      | "hay"         | "hay"
+  carrots      | "Carrots"  | "carrot"      | "carrots"
+  thistles     | "Thistles" | "thistle"     | "thistles"
+}
+
+// What's on a card, or in a stack.
+pub data Mix { hay: u8 = 0, carrots: u8 = 0, thistles: u8 = 0 }
+
+pub fn Mix.count(self, food: Food) -> Int {
+  match food {
+    :hay => @hay
+    :carrots => @carrots
+    :thistles => @thistles
+  }
+}
+
+pub fn Mix.plus(self, other: Mix) -> Mix {
+  Mix {
+    hay: @hay + other.hay,
+    carrots: @carrots + other.carrots,
+    thistles: @thistles + other.thistles,
+  }
+}
+
+pub fn Mix.describe(self) -> Text {
+  foods = Food.all.filter(food => @count(food) > 0)
+  if foods.is_empty() { return "nothing" }
+  foods.map(food => @count(food).with_noun(food.singular, food.plural)).join(", ")
+}
+
+pub const lowest_taste = -2
+pub const highest_taste = 3
+
+// What one piece of a food is worth to a donkey. Below zero, it makes a stack worse.
+pub type Taste = Int where lowest_taste <= it <= highest_taste
+
+pub data Tastes { hay: Taste, carrots: Taste, thistles: Taste }
+
+pub fn Tastes.for_food(self, food: Food) -> Taste {
+  match food {
+    :hay => @hay
+    :carrots => @carrots
+    :thistles => @thistles
+  }
+}
+
+pub fn Tastes.worth(self, mix: Mix) -> Int {
+  @hay * Int(mix.hay) + @carrots * Int(mix.carrots) + @thistles * Int(mix.thistles)
+}
+
+pub const taste_scale: List<Taste> = [-2, -1, 0, 1, 2, 3]
+
+pub fn all_tastes() -> List<Tastes> {
+  claim every tastes: Tastes { result.has(tastes) }
+
+  taste_scale.flat_map(hay => taste_scale.flat_map(carrots => taste_scale.map(thistles => Tastes {
+    hay,
+    carrots,
+    thistles,
+  })))
+}

@@ -1,0 +1,39 @@
+// The two stacks, and how a donkey judges between them.
+import ./food { Mix, Tastes }
+
+pub type Side = left | right
+pub type Ears = left | level | right
+
+// The largest difference between the stacks that a donkey will put up with.
+pub type Patience = Int where it >= 0
+
+pub data Stacks { left: Mix = Mix {}, right: Mix = Mix {} }
+
+pub fn Stacks.on(self, side: Side) -> Mix {
+  match side {
+    :left => @left
+    :right => @right
+  }
+}
+
+pub fn Stacks.adding(self, card: Mix, side: Side) -> Stacks {
+  match side {
+    :left => Stacks { ..self, left: @left.plus(card) }
+    :right => Stacks { ..self, right: @right.plus(card) }
+  }
+}
+
+// How much better the right stack seems than the left. It's negative if the left seems better.
+pub fn Stacks.difference(self, tastes: Tastes) -> Int { tastes.worth(@right) - tastes.worth(@left) }
+
+pub fn Stacks.ears(self, tastes: Tastes) -> Ears {
+  claim (result == :left) == (tastes.worth(@left) > tastes.worth(@right))
+  claim (result == :right) == (tastes.worth(@right) > tastes.worth(@left))
+
+  difference = @difference(tastes)
+  if difference < 0 { :left } else if difference > 0 { :right } else { :level }
+}
+
+pub fn Stacks.are_balanced(self, tastes: Tastes, patience: Patience) -> Bool {
+  @difference(tastes).abs() <= patience
+}
