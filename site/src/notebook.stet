@@ -1,0 +1,39 @@
+// The player's notebook. It's told only what anyone watching the donkey could see.
+import ./food { Tastes, all_tastes }
+import ./stacks { Ears, Patience, Stacks }
+
+// What the donkey did when a card had been added.
+pub data Sighting { stacks: Stacks, ears: Ears, stayed: Bool }
+
+pub fn Sighting.ears_fit(self, tastes: Tastes) -> Bool { @stacks.ears(tastes) == @ears }
+
+pub fn Sighting.hooves_fit(self, tastes: Tastes, patience: Patience) -> Bool {
+  @stacks.are_balanced(tastes, patience) == @stayed
+}
+
+pub type Notebook { pub readonly sightings: List<Sighting>, pub readonly entries: List<Tastes> }
+  // It keeps every set of tastes that fits the ears so far, and no other.
+  claim every tastes: Tastes {
+    @entries.has(tastes) == every sighting in @sightings { sighting.ears_fit(tastes) }
+  }
+
+pub fn Notebook.new() -> Notebook { Notebook { sightings: [], entries: all_tastes() } }
+
+pub fn Notebook.note(edit self, sighting: Sighting) {
+  claim @sightings == old @sightings + [sighting]
+
+  @sightings.push(sighting)
+  @entries.retain(tastes => sighting.ears_fit(tastes))
+}
+
+// The entries that also explain why the donkey stayed or walked. Ears can't tell mild tastes from
+// strong ones in the same proportions, but a donkey with the strong ones would have left sooner.
+pub fn Notebook.suspects(self, patience: Patience) -> List<Tastes> {
+  claim every tastes: Tastes {
+    result.has(tastes) == every sighting in @sightings {
+      sighting.ears_fit(tastes) and sighting.hooves_fit(tastes, patience)
+    }
+  }
+
+  @entries.filter(tastes => @sightings.all(sighting => sighting.hooves_fit(tastes, patience)))
+}
