@@ -1,0 +1,134 @@
+// One round: one donkey, from its first card until the pot is banked or lost.
+import ./food { Mix, Tastes }
+import ./notebook { Notebook, Sighting }
+import ./stacks { Ears, Patience, Side, Stacks }
+
+// Every payment in a round is multiplied by its stake.
+pub type Stake = Int where it >= 1
+
+// To peek is to be shown the odds for the card in hand, which halves what that card pays.
+pub type Move = draw | peek | place(Side) | bank
+pub type Phase = between_cards | holding | banked | walked
+pub data Turn { card: Mix, side: Side, coins: Int }
+
+// The tastes and the deck are private, so no other file can learn them until the round is over.
+pub type Round {
+  tastes: Tastes,
+  deck: List<Mix>,
+  pub readonly patience: Patience,
+  pub readonly stake: Stake,
+  pub readonly notebook: Notebook,
+  pub readonly stacks: Stacks = Stacks {},
+  pub readonly turns: List<Turn> = [],
+  pub readonly pot: Int = 0,
+  pub readonly phase: Phase = :between_cards,
+  pub readonly has_peeked: Bool = false,
+}
+  // The donkey has walked exactly when the difference exceeds its patience.
+  claim (@phase == :walked)
+    == ((@tastes.worth(@stacks.left) - @tastes.worth(@stacks.right)).abs() > @patience)
+  // The notebook has a truthful sighting for each turn, and never loses the true tastes.
+  claim @notebook.sightings.size == @turns.size
+  claim every sighting in @notebook.sightings {
+    sighting.ears_fit(@tastes) and sighting.hooves_fit(@tastes, @patience)
+  }
+  claim @notebook.entries.has(@tastes)
+  // A donkey that walks takes the whole pot, and nothing else ever takes from it.
+  claim @pot == if @phase == :walked { 0 } else { @turns.sum(turn => turn.coins) }
+  claim @pot >= 0
+  claim if @phase == :holding { @turns.size < @deck.size }
+
+pub fn Round.new(tastes: Tastes, take deck: List<Mix>, patience: Patience, stake: Stake) -> Round {
+  Round { tastes, deck, patience, stake, notebook: Notebook() }
+}
+
+pub fn Round.is_over(self) -> Bool { @phase is :banked | :walked }
+
+pub fn Round.ears(self) -> Ears { @stacks.ears(@tastes) }
+
+pub fn Round.card_in_hand(self) -> Mix? {
+  if @phase == :holding { @deck[@turns.size] } else { none }
+}
+
+pub fn Round.revealed_tastes(self) -> Tastes? {
+  claim result == if @phase is :banked | :walked { some(@tastes) } else { none }
+
+  if @is_over() { @tastes } else { none }
+}
+
+// The card that would have come next, if the player hadn't banked.
+pub fn Round.forgone_card(self) -> Mix? {
+  if @phase == :banked { @deck.get(@turns.size) } else { none }
+}
+
+// The tastes that explain all that the donkey has done.
+pub fn Round.suspects(self) -> List<Tastes> {
+  claim result.has(@tastes)
+
+  @notebook.suspects(@patience)
+}
+
+// What the round's nth card adds to the pot, if it's placed without a peek.
+pub fn Round.full_pay(self, card_number: Int) -> Int { 2 * card_number * @stake }
+
+// What the card in hand, or else the next one, would add to the pot.
+pub fn Round.pay(self) -> Int {
+  full = @full_pay(@turns.size + 1)
+  if @has_peeked { full / 2 } else { full }
+}
+
+pub fn Round.allows(self, move: Move) -> Bool {
+  match move {
+    :draw => @phase == :between_cards and @turns.size < @deck.size
+    :peek => @phase == :holding and not @has_peeked
+    :place(_) => @phase == :holding
+    :bank => @phase == :between_cards and @pot > 0
+  }
+}
+
+// This is the only way to change a round. A move that isn't allowed does nothing.
+pub fn Round.play(edit self, move: Move) {
+  claim @tastes == old @tastes and @patience == old @patience and @stake == old @stake
+  claim @deck == old @deck
+  claim if old @is_over() or not old @allows(move) { identical(self, old self) }
+
+  // A card that's been drawn has to be placed, so the pot can be banked only before a draw.
+  claim if old @phase == :holding and move is not :place(_) { @phase == :holding }
+  claim if old @phase == :between_cards and old @pot > 0 and move == :bank { @phase == :banked }
+  claim if move is not :place(_) {
+    @pot == old @pot and @stacks == old @stacks and identical(@notebook, old @notebook)
+  }
+
+  // The card goes on the chosen side, the notebook sees the ears, and a balanced turn pays.
+  claim if move is :place(side) and old @card_in_hand() is some(card) {
+    @stacks == (old @stacks).adding(card, side)
+      and @notebook.sightings
+        == old @notebook.sightings
+          + [Sighting { stacks: @stacks, ears: @ears(), stayed: @phase != :walked }]
+      and (@phase == :walked or (@phase == :between_cards and @pot > old @pot))
+  }
+
+  if not @allows(move) { return }
+  match move {
+    :draw => @phase = :holding
+    :peek => @has_peeked = true
+    :place(side) => @place(side)
+    :bank => @phase = :banked
+  }
+}
+
+fn Round.place(edit self, side: Side) {
+  proved require @phase == :holding
+
+  card = @deck[@turns.size]
+  stacks = @stacks.adding(card, side)
+  stayed = stacks.are_balanced(@tastes, @patience)
+  coins = if stayed { @pay() } else { 0 }
+
+  @stacks = stacks
+  @notebook.note(Sighting { stacks, ears: stacks.ears(@tastes), stayed })
+  @turns.push(Turn { card, side, coins })
+  @pot = if stayed { @pot + coins } else { 0 }
+  @phase = if stayed { :between_cards } else { :walked }
+  @has_peeked = false
+}
