@@ -1,0 +1,53 @@
+// The odds that the donkey stays. They come from the notebook, and never from the true tastes.
+import ./cards { card_sizes, cards_of_size }
+import ./food { Mix }
+import ./round { Round }
+import ./stacks { Side }
+
+pub data Odds { stays: Size, out_of: Size } where stays <= out_of and out_of > 0
+
+// This is the nearest percentage, except that a small chance is never rounded away.
+pub fn Odds.percent(self) -> Int {
+  claim (result == 100) == (@stays == @out_of)
+  claim (result == 0) == (@stays == 0)
+
+  if @stays == 0 { return 0 }
+  if @stays == @out_of { return 100 }
+  ((100 * Int(@stays) + @out_of / 2) / @out_of).clamp(1, 99)
+}
+
+pub fn odds_for(round: Round, card: Mix, side: Side) -> Odds {
+  stacks = round.stacks.adding(card, side)
+  suspects = round.suspects()
+  stays = suspects.count(tastes => stacks.are_balanced(tastes, round.patience))
+  Odds { stays, out_of: suspects.size }
+}
+
+// The odds of getting through the next card, for someone who puts it on its safer side.
+pub fn odds_for_next_card(round: Round) -> Odds? {
+  size = try card_sizes.get(round.turns.size)
+  best = cards_of_size(size).map(card => odds_for(round, card, safer_side(round, card)))
+  Odds { stays: best.sum(odds => odds.stays), out_of: best.sum(odds => odds.out_of) }
+}
+
+// If the odds are the same, this is the side that the ears lean away from.
+pub fn safer_side(round: Round, card: Mix) -> Side {
+  left = odds_for(round, card, :left).stays
+  right = odds_for(round, card, :right).stays
+  if right > left or (right == left and round.ears() == :left) { :right } else { :left }
+}
+
+// Nobody who's shown 100% loses the pot, and nobody who's shown 0% keeps it.
+pub proof fn certain_odds_come_true(before: Round, side: Side) {
+  claim if before.card_in_hand() is some(card) {
+    if would_walk(before, side) returns walked {
+      percent = odds_for(before, card, side).percent()
+      if walked { percent < 100 } else { percent > 0 }
+    }
+  }
+}
+
+fn would_walk(take round: Round, side: Side) -> Bool {
+  round.play(:place(side))
+  round.phase == :walked
+}

@@ -1,0 +1,41 @@
+import ./food { Tastes }
+
+expect Odds { stays: 2, out_of: 3 }.percent() == 67
+expect Odds { stays: 1, out_of: 3 }.percent() == 33
+expect Odds { stays: 215, out_of: 216 }.percent() == 99
+expect Odds { stays: 1, out_of: 216 }.percent() == 1
+
+// There's one hay on the left, and the ears have shown that it's worth 1, 2 or 3. Patience is 3.
+fn after_one_hay() -> Round {
+  var round = Round(Tastes { hay: 1, carrots: 0, thistles: 0 }, [Mix { hay: 1 }], 3, 1)
+  round.play(:draw)
+  round.play(:place(:left))
+  round
+}
+
+test "a side's odds are the share of suspects that would stay" {
+  round = after_one_hay()
+  expect odds_for(round, Mix { hay: 2 }, :left) == Odds { stays: 36, out_of: 108 }
+  expect odds_for(round, Mix { hay: 2 }, :right) == Odds { stays: 108, out_of: 108 }
+  expect safer_side(round, Mix { hay: 2 }) == :right
+}
+
+test "the next card's odds match a plain count over every card and suspect" {
+  var stays = 0
+  for (h, c, t) in [(2, 0, 0), (0, 2, 0), (0, 0, 2), (1, 1, 0), (1, 0, 1), (0, 1, 1)] {
+    var left = 0, right = 0
+    for hay in 1..=3 {
+      for carrots in -2..=3 {
+        for thistles in -2..=3 {
+          worth = h * hay + c * carrots + t * thistles
+          if -3 <= hay + worth <= 3 { left += 1 }
+          if -3 <= hay - worth <= 3 { right += 1 }
+        }
+      }
+    }
+
+    stays += max(left, right)
+  }
+
+  expect odds_for_next_card(after_one_hay()) == Odds { stays, out_of: 6 * 108 }
+}
