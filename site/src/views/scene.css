@@ -1,0 +1,14 @@
+.scene {
+  display: block;
+  width: 100%;
+  max-height: max(15rem, 100dvh - 26.5rem);
+  background: linear-gradient(var(--sky), var(--horizon) 60%);
+  user-select: none;
+}
+
+/* The day passes from morning to dusk as the donkeys take their turns. */
+.hour-0 { --sky: #a5d8ea; --horizon: #fdf0cd; --sun: 90px 140px }
+.hour-1 { --sky: #82c8ec; --horizon: #e0f3f4; --sun: 215px 100px }
+.hour-2 { --sky: #74b6e6; --horizon: #e9f2dc; --sun: 610px 100px }
+.hour-3 { --sky: #e8a875; --horizon: #fde7a9; --sun: 700px 135px }
+.hour-4 { --sky: #58498c; --horizon: #f7a072; --sun: 735px 180px }
