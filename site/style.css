@@ -18,8 +18,9 @@
   --risk: #bf3a22;
 }
 
-body { background: var(--night) }
+html, body { background: var(--night) }
 
+.food-icon { display: inline-block; flex: none; width: 1.6em; height: 1.6em; vertical-align: middle }
 .food-hay { --food: #d9a21b }
 .food-carrots { --food: #e8701f }
 .food-thistles { --food: #9a58b8 }

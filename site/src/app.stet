@@ -1,10 +1,14 @@
-import ./fair { Fair }
+import ./game
+import ./views/dealing { Dealing }
 import ./views/scene { Scene }
 
 view Page() {
-  live first = Fair(1)
-
-  <main class="light">
-    <Scene donkey={@first.donkey} round={@first.round}/>
-  </main>
+  <div class="light page">
+    <main>
+      <div class="stage">
+        <Scene donkey={game.donkey} round={game.round}/>
+        <div class="felt"><Dealing/></div>
+      </div>
+    </main>
+  </div>
 }

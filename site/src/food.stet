@@ -25,6 +25,8 @@ pub fn Mix.plus(self, other: Mix) -> Mix {
   }
 }
 
+pub fn Mix.pieces(self) -> List<Food> { Food.all.flat_map(food => List.filled(@count(food), food)) }
+
 pub fn Mix.describe(self) -> Text {
   foods = Food.all.filter(food => @count(food) > 0)
   if foods.is_empty() { return "nothing" }

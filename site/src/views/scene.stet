@@ -2,6 +2,7 @@
 import ../donkeys { Donkey }
 import ../round { Round }
 import ../words
+import ./cart { Cart }
 import ./donkey_art { DonkeyArt }
 import ./meadow { Meadow }
 
@@ -21,5 +22,7 @@ pub view Scene(donkey: Donkey, round: Round) {
         has_walked={round.phase == :walked}
       />
     </g>
+    <g transform="translate(150 380)"><Cart round={round} side={:left}/></g>
+    <g transform="translate(650 380)"><Cart round={round} side={:right}/></g>
   </svg>
 }

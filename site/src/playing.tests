@@ -1,0 +1,21 @@
+// Helpers for the page's tests, which mostly play fair 1. Its first donkey, Clover, has a patience
+// of 7, and values hay at 2, carrots at -1 and thistles at -1. These are Clover's cards.
+//
+//   Card       1   2   3   4   5   6   7   8   9  10
+//   Hay        0   1   0   1   0   0   1   4   2   6
+//   Carrots    1   0   2   2   1   1   2   2   4   2
+//   Thistles   0   1   0   0   2   3   2   0   1   0
+//   Worth     -1   1  -2   0  -3  -4  -2   6  -1  10
+import test_tabs { BrowserTab, css, open_tab }
+
+pub fn open_fair_one() -> BrowserTab { open_tab("/?fair=1") }
+
+// Draws a card for each letter, and adds it to the left for an L or the right for an R.
+pub fn deal(tab: BrowserTab, sides: Str) {
+  for side in sides.chars {
+    tab.click("Draw a card")
+    tab.click(css(if side == 'L' { ".to-left" } else { ".to-right" }))
+  }
+}
+
+pub fn text_of(tab: BrowserTab, selector: Str) -> Text { tab.texts(css(selector)).join(" | ") }
