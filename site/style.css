@@ -25,6 +25,18 @@ html, body { background: var(--night) }
 .food-carrots { --food: #e8701f }
 .food-thistles { --food: #9a58b8 }
 
+button.gold { border: 0; background: var(--gold); box-shadow: 0 3px 0 #a87a16; color: var(--ink); font-weight: 700 }
+button.gold:hover { background: #ffd76e }
+
+.coin {
+  display: inline-block;
+  width: 0.8em;
+  height: 0.8em;
+  border: 0.1em solid #c8921b;
+  border-radius: 50%;
+  background: radial-gradient(circle at 35% 30%, #ffeaa6, var(--gold) 60%);
+}
+
 @media (prefers-reduced-motion: reduce) {
   *, ::before, ::after { animation: none !important; transition: none !important }
 }

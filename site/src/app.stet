@@ -1,14 +1,9 @@
-import ./game
-import ./views/dealing { Dealing }
-import ./views/scene { Scene }
+import ./views/masthead { Masthead }
+import ./views/stage { Stage }
 
 view Page() {
   <div class="light page">
-    <main>
-      <div class="stage">
-        <Scene donkey={game.donkey} round={game.round}/>
-        <div class="felt"><Dealing/></div>
-      </div>
-    </main>
+    <Masthead/>
+    <main><Stage/></main>
   </div>
 }

@@ -39,3 +39,60 @@ test "the ears lean toward the better stack" {
   deal(tab, "R")
   expect tab.count(css(".donkey.ears-left")) == 1
 }
+
+test "the pot grows with each balanced turn, and banking moves it to the purse" {
+  tab = open_fair_one()
+  expect tab.is_disabled("Bank the pot")
+  deal(tab, "LLR")
+  expect text_of(tab, ".pot text") == "12"
+  expect text_of(tab, ".ladder .won") == "+2 | +4 | +6"
+  expect text_of(tab, ".ladder [aria-current]") == "+8"
+  expect text_of(tab, ".purse strong") == "0"
+
+  tab.click("Bank the pot")
+  expect tab.is_visible("You banked 12 coins, and Clover is still thinking it over.")
+  expect text_of(tab, ".purse strong") == "12"
+  expect text_of(tab, ".lineup strong") == "+12 | pays ×2 | pays ×3 | pays ×5 | pays ×8"
+}
+
+test "the pot can't be banked with a card in hand" {
+  tab = open_fair_one()
+  deal(tab, "L")
+  expect tab.is_visible("The ears lean right, so that stack seems better. Bank, or draw again?")
+  expect not tab.is_disabled("Bank the pot")
+  tab.click("Draw a card")
+  expect tab.is_disabled("Bank the pot")
+}
+
+test "Clover stays when the stacks are 7 apart, which is the stated patience" {
+  tab = open_fair_one()
+  expect text_of(tab, ".patience strong") == "Patience 7"
+  deal(tab, "LRLLL")
+  expect tab.count(css(".donkey.walked, .secret")) == 0
+  tab.click("Bank the pot")
+  expect text_of(tab, ".sums")
+    == "Left was worth −6 and right 1. That’s 7 apart, against a patience of 7."
+}
+
+test "Clover walks when the stacks are 8 apart, and the pot is lost" {
+  tab = open_fair_one()
+  deal(tab, "LRLLLRRRL")
+  expect tab.count(css(".donkey.walked.ears-right")) == 1
+  expect tab.is_visible("Hee-haw! Clover chose the right stack, and you lost a pot of 72 coins.")
+  expect text_of(tab, ".secret li") == "Hay +2 | Carrots −1 | Thistles −1"
+  expect text_of(tab, ".sums")
+    == "Left was worth −7 and right 1. That’s 8 apart, against a patience of 7."
+  expect text_of(tab, ".purse strong") == "0"
+  expect text_of(tab, ".lineup .lost") == "walked"
+}
+
+test "the next donkey has empty stacks, less patience and a higher stake" {
+  tab = open_fair_one()
+  deal(tab, "L")
+  tab.click("Bank the pot")
+  tab.click("Meet Biscuit")
+  expect tab.count(css(".piece")) == 0 and text_of(tab, ".pot text") == "0"
+  expect text_of(tab, ".patience strong") == "Patience 6"
+  expect text_of(tab, ".ladder li") == "+4 | +8 | +12 | +16 | +20 | +24 | +28 | +32 | +36 | +40"
+  expect text_of(tab, ".purse strong") == "2"
+}

@@ -1,8 +1,40 @@
 // The phrases and sentences in which the page describes a round.
+import ./donkeys { Donkey }
+import ./round { Round }
 import ./stacks { Ears }
 
 pub table posture(ears: Ears) -> Str {
   :left  => "leaning left"
   :level => "straight up"
   :right => "leaning right"
+}
+
+// What has just happened, and what the player can do about it.
+pub fn status(donkey: Donkey, round: Round) -> Text {
+  match round.phase {
+    :between_cards if round.turns.is_empty() =>
+      "Draw a card, and keep the two stacks so even that {donkey.title} can’t choose."
+    :between_cards if round.allows(:draw) => "{leaning(round.ears())} Bank, or draw again?"
+    :between_cards => "The whole deck, and {donkey.title} is still undecided! Bank your coins."
+    :holding => "{leaning(round.ears())} Which side gets this card?"
+    :banked => "You banked {coins(round.pot)}, and {donkey.title} is still thinking it over."
+    :walked => "Hee-haw! {donkey.title} chose the {round.ears().name} stack, and you lost a pot of {coins(round.turns.sum(turn => turn.coins))}."
+  }
+}
+
+table leaning(ears: Ears) -> Str {
+  :left  => "The ears lean left, so that stack seems better."
+  :level => "The ears are straight up, so the stacks are even."
+  :right => "The ears lean right, so that stack seems better."
+}
+
+pub fn coins(count: Int) -> Text { count.with_noun("coin", "coins") }
+
+// A number with a proper minus sign, which is easier to see than a hyphen.
+pub fn number(value: Int) -> Text {
+  if value < 0 { "−{value.abs()}" } else { "{value}" }
+}
+
+pub fn signed(value: Int) -> Text {
+  if value > 0 { "+{value}" } else { number(value) }
 }

@@ -1,0 +1,26 @@
+// The top of the page: the title, how the fair has gone so far, and the purse.
+import ../donkeys { Donkey }
+import ../game
+
+pub view Masthead() {
+  <header>
+    <h1>"Keep the Donkey " <em>"Undecided"</em></h1>
+    <ol class="lineup" aria-label="The donkeys at this fair">
+      for donkey in Donkey.all {
+        <li aria-current={if donkey == game.donkey { "step" } else { "false" }}>
+          <span>{donkey.title}</span>
+          match game.current.finished_round(donkey) {
+            some(round) if round.phase == :walked => <strong class="lost">"walked"</strong>
+            some(round) => <strong class="won">"+{round.pot}"</strong>
+            none => <strong>"pays ×{donkey.stake}"</strong>
+          }
+        </li>
+      }
+    </ol>
+    <div class="corner">
+      <p class="purse">
+        <span class="coin"></span><strong>"{game.current.purse()}"</strong>" banked"
+      </p>
+    </div>
+  </header>
+}

@@ -1,0 +1,29 @@
+.pot { display: grid; justify-items: center; gap: 0.4rem }
+svg { width: 7rem; overflow: visible }
+circle { fill: var(--gold); stroke: #a87a16; stroke-width: 2; animation: drop 0.35s ease-in }
+.clay { fill: #b5532f; stroke: #5c2815; stroke-width: 2 }
+text { fill: #fff; font-size: 27px; font-weight: 800; text-anchor: middle; transform-origin: 0 38px; animation: swell 0.5s }
+
+.ladder { display: grid; grid-auto-flow: column; grid-auto-columns: minmax(0, 1fr); gap: 3px; margin: 0; padding: 0; list-style: none }
+
+li {
+  margin: 0;
+  padding: 0.15rem 0;
+  border-radius: 6px;
+  background: #0003;
+  color: var(--faint-chalk);
+  font-size: clamp(0.65rem, 2.6vw, 0.85rem);
+  font-weight: 700;
+  text-align: center;
+}
+
+li[aria-current] { box-shadow: inset 0 0 0 2px var(--gold); color: var(--gold) }
+.won { background: var(--gold); color: var(--ink) }
+.lost { background: var(--risk); color: #fff }
+
+@keyframes drop { from { translate: 0 -40px; opacity: 0 } }
+@keyframes swell { 50% { scale: 1.3 } }
+
+@container (width < 42rem) {
+  svg { width: 5rem }
+}

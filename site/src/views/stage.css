@@ -1,0 +1,27 @@
+.stage { container-type: inline-size; overflow: clip; border-radius: 18px; background: var(--felt); box-shadow: 0 10px 30px #0006 }
+
+header {
+  display: flex;
+  flex-wrap: wrap;
+  gap: 0.2rem 1rem;
+  align-items: baseline;
+  justify-content: space-between;
+  padding: 0.5rem clamp(0.6rem, 2vw, 1.25rem);
+  background: var(--paper);
+  color: var(--ink);
+}
+
+h2 { margin: 0; font-size: 1.25rem }
+h2 small { color: var(--faint-ink); font-size: 0.9rem; font-style: italic; font-weight: 400 }
+.patience { margin: 0; color: var(--faint-ink); font-size: 0.8rem }
+.patience strong { margin-right: 0.2rem; padding: 0.2rem 0.6rem; border-radius: 1rem; background: var(--ink); color: var(--paper); font-size: 0.9rem }
+
+.felt { --ring: var(--gold); display: grid; gap: 0.7rem; padding: 0.7rem clamp(0.6rem, 2vw, 1.25rem) 0.9rem; outline: none }
+.commentary { margin: 0; font-size: 1rem; font-weight: 600; line-height: 1.35; text-align: center; text-wrap: balance }
+.controls { display: grid; grid-template-columns: 9.5rem 1fr 9.5rem; gap: 0.9rem; align-items: center; min-height: 10.75rem }
+
+@container (width < 42rem) {
+  .commentary { min-height: 2lh; font-size: 0.9rem }
+  .controls { grid-template-columns: 1fr 1fr }
+  .controls :global(.dealing) { grid-area: 1 / 1 / 2 / 3 }
+}

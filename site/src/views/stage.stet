@@ -1,0 +1,29 @@
+// The round that's being played: who the donkey is, the scene, and the card table below it.
+import ../game
+import ../words
+import ./dealing { Dealing }
+import ./pot { Ladder, Pot }
+import ./scene { Scene }
+import ./verdict { Verdict }
+
+pub view Stage() {
+  <section class="stage">
+    <header>
+      <h2>"{game.donkey.title} " <small>{game.donkey.motto}</small></h2>
+      <p class="patience">
+        <strong>"Patience {game.round.patience}"</strong>
+        " Walks if the stacks’ worth differs by more."
+      </p>
+    </header>
+    <Scene donkey={game.donkey} round={game.round}/>
+    <div class="felt" tabindex="-1">
+      <p class="commentary" role="status">{words.status(game.donkey, game.round)}</p>
+      if game.round.revealed_tastes() is some(tastes) {
+        <Verdict tastes={tastes}/>
+      } else {
+        <div class="controls"><Pot/><Dealing/></div>
+      }
+      <Ladder/>
+    </div>
+  </section>
+}

@@ -1,0 +1,33 @@
+// The end of a round, when the donkey's secret comes out.
+import ../food { Food, Tastes }
+import ../game
+import ../words { number, signed }
+import ./food_art { FoodIcon }
+
+pub view Verdict(tastes: Tastes) {
+  live stacks = game.round.stacks
+
+  <section class="verdict">
+    <div class="secret">
+      <h3>"{game.donkey.title}’s secret tastes"</h3>
+      <ul>
+        for food in Food.all {
+          <li>
+            <FoodIcon food={food}/>
+            <span class="sr-only">"{food.title} "</span>
+            {signed(tastes.for_food(food))}
+          </li>
+        }
+      </ul>
+      <p class="sums">
+        "Left was worth {number(tastes.worth(@stacks.left))} and right {number(tastes.worth(@stacks.right))}. "
+        "That’s {@stacks.difference(tastes).abs()} apart, against a patience of {game.round.patience}."
+      </p>
+    </div>
+    <div class="onward">
+      if game.donkey.next() is some(next) {
+        <button class="gold" on.click={game.play(:next_donkey)}>"Meet {next.title}"</button>
+      }
+    </div>
+  </section>
+}
