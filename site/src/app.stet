@@ -1,9 +1,16 @@
+import widgets/tooltips
+import ./game
 import ./views/masthead { Masthead }
+import ./views/notebook_page { NotebookPage }
 import ./views/stage { Stage }
 
 view Page() {
   <div class="light page">
     <Masthead/>
-    <main><Stage/></main>
+    <main>
+      <Stage/>
+      <NotebookPage round={game.round}/>
+    </main>
+    <tooltips.Tooltips/>
   </div>
 }

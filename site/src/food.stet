@@ -25,6 +25,15 @@ pub fn Mix.plus(self, other: Mix) -> Mix {
   }
 }
 
+// What's left once each piece that the other mixture also has is taken away.
+pub fn Mix.beyond(self, other: Mix) -> Mix {
+  Mix {
+    hay: @hay - min(@hay, other.hay),
+    carrots: @carrots - min(@carrots, other.carrots),
+    thistles: @thistles - min(@thistles, other.thistles),
+  }
+}
+
 pub fn Mix.pieces(self) -> List<Food> { Food.all.flat_map(food => List.filled(@count(food), food)) }
 
 pub fn Mix.describe(self) -> Text {

@@ -37,3 +37,10 @@ pub fn Stacks.ears(self, tastes: Tastes) -> Ears {
 pub fn Stacks.are_balanced(self, tastes: Tastes, patience: Patience) -> Bool {
   @difference(tastes).abs() <= patience
 }
+
+// The stacks without the food that they have in common, which makes no difference to any donkey.
+pub fn Stacks.simplified(self) -> Stacks {
+  claim every tastes: Tastes { result.difference(tastes) == @difference(tastes) }
+
+  Stacks { left: @left.beyond(@right), right: @right.beyond(@left) }
+}

@@ -1,0 +1,85 @@
+// The notebook: what each food may be worth, every set of tastes that's left, and the clues.
+import ../food { Food, Mix, Tastes, all_tastes, taste_scale }
+import ../notebook { Sighting }
+import ../round { Round }
+import ../stacks { Ears }
+import ../words { signed }
+import ./food_art { FoodIcon }
+import ./taste_map { TasteMap }
+
+const taste_count = all_tastes().size
+
+pub view NotebookPage(round: Round) {
+  live suspects = round.suspects()
+
+  <aside aria-label="Notebook">
+    <header>
+      <h2>"Notebook"</h2>
+      <p class="tally">
+        <strong>"{round.notebook.entries.size}"</strong>" of {taste_count} tastes fit the ears"
+      </p>
+    </header>
+    <section>
+      <h3>"What one piece may be worth"</h3>
+      for food in Food.all { <Likelihoods food={food} suspects={@suspects}/> }
+    </section>
+    <section>
+      <h3>"Every set of tastes that’s left"</h3>
+      <TasteMap round={round}/>
+    </section>
+    <section>
+      <h3>"What the ears have said"</h3>
+      if round.notebook.sightings.is_empty() {
+        <p>
+          "Nothing yet. Each card that you place adds a clue here, with the food that both stacks share left out."
+        </p>
+      }
+      <ol class="clues">
+        for index, sighting in round.notebook.sightings key index { <Clue sighting={sighting}/> }
+      </ol>
+    </section>
+  </aside>
+}
+
+// A cell for each value that the food could have, filled by the share of suspects that have it.
+view Likelihoods(food: Food, suspects: [Tastes]) {
+  <div class="likelihoods food-{food.name}">
+    <FoodIcon food={food}/>
+    <b>{food.title}</b>
+    for taste in taste_scale {
+      count = suspects.count(tastes => tastes.for_food(food) == taste)
+      if count == 0 {
+        <s aria-hidden="true">{signed(taste)}</s>
+      } else {
+        <span class="possible">
+          <i style.height="{100 * count / suspects.size}%"></i>{signed(taste)}
+        </span>
+      }
+    }
+  </div>
+}
+
+table comparison(ears: Ears) -> Str {
+  :left  => ">"
+  :level => "="
+  :right => "<"
+}
+
+view Clue(sighting: Sighting) {
+  live stacks = sighting.stacks.simplified()
+  live sign = comparison(sighting.ears)
+
+  <li>
+    <span class="sr-only">"{@stacks.left.describe()} {@sign} {@stacks.right.describe()}"</span>
+    <span class="clue" aria-hidden="true">
+      <Terms mix={@stacks.left}/><b>{@sign}</b><Terms mix={@stacks.right}/>
+    </span>
+  </li>
+}
+
+view Terms(mix: Mix) {
+  if mix == Mix {} { "0" }
+  for food in Food.all {
+    if mix.count(food) > 0 { "{mix.count(food)}" <FoodIcon food={food}/> }
+  }
+}

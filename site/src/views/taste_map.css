@@ -1,0 +1,14 @@
+.grids { display: grid; grid-template-columns: repeat(3, 1fr); gap: 0.3rem }
+svg { width: 100%; overflow: visible }
+text { font-size: 9px; text-anchor: middle }
+.thistles { fill: #7d3d9b; font-size: 10.5px; font-weight: 700 }
+.hay { fill: #856008 }
+.carrots { fill: #b04a0c; text-anchor: end }
+.ruling { stroke: var(--rule) }
+
+.suspect { fill: var(--ink); stroke: var(--ink); background: var(--ink) }
+.cleared { fill: var(--paper); stroke: var(--faint-ink); border: 1px solid }
+.truth { fill: none; stroke: var(--risk); stroke-width: 2.5; border: 2px solid var(--risk) }
+
+.legend { display: flex; flex-wrap: wrap; gap: 0 0.6rem; align-content: start; min-height: 2lh; margin: 0.3rem 0 0; color: var(--faint-ink); font-size: 0.75rem }
+i { display: inline-block; width: 0.65rem; height: 0.65rem; margin-right: 0.25rem; border-radius: 50% }

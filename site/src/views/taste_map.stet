@@ -1,0 +1,63 @@
+// A dot for each of the notebook's entries. There's a grid for each value of thistles, in which hay
+// goes across and carrots go up.
+import ../food { Taste, Tastes, highest_taste, lowest_taste, taste_scale }
+import ../round { Round }
+import ../words { number, signed }
+
+const spacing = 14
+
+fn across(hay: Taste) -> Int { 23 + spacing * (hay - lowest_taste) }
+
+fn down(carrots: Taste) -> Int { 22 + spacing * (highest_taste - carrots) }
+
+fn describe(tastes: Tastes) -> Text {
+  "Hay {signed(tastes.hay)}, carrots {signed(tastes.carrots)}, thistles {signed(tastes.thistles)}"
+}
+
+pub view TasteMap(round: Round) {
+  live suspects = round.suspects()
+
+  <div class="grids">
+    for thistles in taste_scale {
+      entries = round.notebook.entries.filter(tastes => tastes.thistles == thistles)
+      <svg
+        viewBox="0 0 102 112"
+        role="img"
+        aria-label="{entries.size} left with thistles at {signed(thistles)}"
+      >
+        <Grid thistles={thistles}/>
+        for tastes in entries key (tastes.hay, tastes.carrots) {
+          <g
+            class="entry"
+            data-tip={describe(tastes)}
+            transform="translate({across(tastes.hay)} {down(tastes.carrots)})"
+          >
+            <circle class={if @suspects.has(tastes) { "suspect" } else { "cleared" }} r="4.5"/>
+            if round.revealed_tastes() == tastes { <circle class="truth" r="8"/> }
+          </g>
+        }
+      </svg>
+    }
+  </div>
+  <p class="legend">
+    <span>"Hay goes across, and carrots go up."</span>
+    <span><i class="suspect"></i>"{@suspects.size} could be true."</span>
+    if round.notebook.entries.size > @suspects.size {
+      <span>
+        <i class="cleared"></i>
+        "{round.notebook.entries.size - @suspects.size} would have walked "
+        if round.phase == :walked { "at another time." } else { "by now." }
+      </span>
+    }
+    if round.is_over() { <span><i class="truth"></i>"The true one."</span> }
+  </p>
+}
+
+view Grid(thistles: Taste) {
+  <text class="thistles" x="58" y="10">"thistles {signed(thistles)}"</text>
+  for taste in taste_scale {
+    <path class="ruling" d="M{across(taste)} 15v84M16 {down(taste)}h84"/>
+    <text class="hay" x={across(taste)} y="109">{number(taste)}</text>
+    <text class="carrots" x="13" y={down(taste) + 3}>{number(taste)}</text>
+  }
+}
