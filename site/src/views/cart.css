@@ -11,6 +11,6 @@ text { fill: var(--ink); font-size: 23px; font-weight: 700; text-anchor: middle 
 .piece { animation: land 0.4s ease-in }
 
 @keyframes land {
-  from { translate: var(--thrown-from) -110px; opacity: 0 }
-  75% { translate: 0 3px; opacity: 1 }
+  from { translate: var(--thrown-from) -110px; scale: 0.3 }
+  75% { translate: 0 3px; scale: 1 }
 }

@@ -50,3 +50,8 @@
   box-shadow: inset 0 0 0 2px #fff3;
   color: var(--faint-chalk);
 }
+
+.chance { font-size: 0.9rem; font-weight: 700 }
+.chance i { display: block; height: 6px }
+.chance > i { overflow: hidden; width: 4.75rem; margin-top: 0.15rem; border-radius: 3px; background: var(--risk) }
+.chance i i { background: var(--safe) }

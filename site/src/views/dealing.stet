@@ -3,6 +3,7 @@
 import icons { Icon }
 import ../cards { card_sizes }
 import ../game
+import ../odds { odds_for }
 import ../stacks { Side }
 import ./card { Card }
 
@@ -43,5 +44,9 @@ view SideButton(side: Side) {
   >
     <Icon name={if side == :left { icons.arrow_big_left } else { icons.arrow_big_right }}/>
     <strong>"Add {side.name}"</strong>
+    if game.round.has_peeked and game.round.card_in_hand() is some(card) {
+      percent = odds_for(game.round, card, side).percent()
+      <span class="chance">"{percent}% safe"<i><i style.width="{percent}%"></i></i></span>
+    }
   </button>
 }

@@ -21,7 +21,7 @@ li[aria-current] { box-shadow: inset 0 0 0 2px var(--gold); color: var(--gold) }
 .won { background: var(--gold); color: var(--ink) }
 .lost { background: var(--risk); color: #fff }
 
-@keyframes drop { from { translate: 0 -40px; opacity: 0 } }
+@keyframes drop { from { translate: 0 -40px; scale: 0.3 } }
 @keyframes swell { 50% { scale: 1.3 } }
 
 @container (width < 42rem) {

@@ -1,6 +1,7 @@
 // The round that's being played: who the donkey is, the scene, and the card table below it.
 import ../game
 import ../words
+import ./advice { Advice }
 import ./dealing { Dealing }
 import ./pot { Ladder, Pot }
 import ./scene { Scene }
@@ -21,7 +22,7 @@ pub view Stage() {
       if game.round.revealed_tastes() is some(tastes) {
         <Verdict tastes={tastes}/>
       } else {
-        <div class="controls"><Pot/><Dealing/></div>
+        <div class="controls"><Pot/><Dealing/><Advice/></div>
       }
       <Ladder/>
     </div>

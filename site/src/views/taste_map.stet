@@ -2,6 +2,7 @@
 // goes across and carrots go up.
 import ../food { Taste, Tastes, highest_taste, lowest_taste, taste_scale }
 import ../round { Round }
+import ../stacks { Side }
 import ../words { number, signed }
 
 const spacing = 14
@@ -33,6 +34,9 @@ pub view TasteMap(round: Round) {
             transform="translate({across(tastes.hay)} {down(tastes.carrots)})"
           >
             <circle class={if @suspects.has(tastes) { "suspect" } else { "cleared" }} r="4.5"/>
+            if round.has_peeked and @suspects.has(tastes) {
+              <Warnings round={round} tastes={tastes}/>
+            }
             if round.revealed_tastes() == tastes { <circle class="truth" r="8"/> }
           </g>
         }
@@ -49,8 +53,22 @@ pub view TasteMap(round: Round) {
         if round.phase == :walked { "at another time." } else { "by now." }
       </span>
     }
+    if round.has_peeked {
+      <span><i class="halved"></i>"Walks if the card goes on a red side."</span>
+    }
     if round.is_over() { <span><i class="truth"></i>"The true one."</span> }
   </p>
+}
+
+// Half of a dot is red if a donkey with these tastes would walk when the card went on that side.
+view Warnings(round: Round, tastes: Tastes) {
+  card = round.card_in_hand() else return
+
+  for side in Side.all {
+    if not round.stacks.adding(card, side).are_balanced(tastes, round.patience) {
+      <path class="bolts if-{side.name}" d="M0-6a6 6 0 0 {Int(side)} 0 12z"/>
+    }
+  }
 }
 
 view Grid(thistles: Taste) {

@@ -27,8 +27,8 @@ li {
   font-weight: 700;
 }
 
-/* While it fades in, it ignores the second half of a double click. */
+/* While it comes into focus, it ignores the second half of a double click. */
 @keyframes appear {
-  from, 40% { opacity: 0; pointer-events: none }
+  from { scale: 0.92; filter: blur(6px); pointer-events: none }
   to { pointer-events: none }
 }
