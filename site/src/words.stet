@@ -1,7 +1,8 @@
 // The phrases and sentences in which the page describes a round.
 import ./donkeys { Donkey }
+import ./food { Mix, Tastes }
 import ./round { Round }
-import ./stacks { Ears }
+import ./stacks { Ears, Side }
 
 pub table posture(ears: Ears) -> Str {
   :left  => "leaning left"
@@ -26,6 +27,24 @@ table leaning(ears: Ears) -> Str {
   :left  => "The ears lean left, so that stack seems better."
   :level => "The ears are straight up, so the stacks are even."
   :right => "The ears lean right, so that stack seems better."
+}
+
+pub fn lean(difference: Int) -> Text {
+  if difference == 0 { return "even" }
+  if difference < 0 { "left by {-difference}" } else { "right by {difference}" }
+}
+
+// What would have happened if the player had drawn this card instead of banking.
+pub fn hindsight(round: Round, tastes: Tastes, card: Mix) -> Text {
+  safe_sides =
+    Side.all.filter(side => round.stacks.adding(card, side).are_balanced(tastes, round.patience))
+  outcome = match safe_sides {
+    [] => "would have lost it all. Well judged!"
+    [side] => "was safe only on the {side.name}."
+    else => "was safe on either side."
+  }
+
+  "The next card ({card.describe()}) {outcome}"
 }
 
 pub fn coins(count: Int) -> Text { count.with_noun("coin", "coins") }

@@ -27,8 +27,4 @@ li {
   font-weight: 700;
 }
 
-/* While it comes into focus, it ignores the second half of a double click. */
-@keyframes appear {
-  from { scale: 0.92; filter: blur(6px); pointer-events: none }
-  to { pointer-events: none }
-}
+@keyframes appear { from { scale: 0.92; filter: blur(6px) } }

@@ -1,8 +1,9 @@
 // The end of a round, when the donkey's secret comes out.
 import ../food { Food, Tastes }
 import ../game
-import ../words { number, signed }
+import ../words { hindsight, number, signed }
 import ./food_art { FoodIcon }
+import ./trail { Trail }
 
 pub view Verdict(tastes: Tastes) {
   live stacks = game.round.stacks
@@ -23,10 +24,17 @@ pub view Verdict(tastes: Tastes) {
         "Left was worth {number(tastes.worth(@stacks.left))} and right {number(tastes.worth(@stacks.right))}. "
         "That’s {@stacks.difference(tastes).abs()} apart, against a patience of {game.round.patience}."
       </p>
+      if game.round.forgone_card() is some(card) {
+        <p class="hindsight">{hindsight(game.round, tastes, card)}</p>
+      }
     </div>
+    <Trail round={game.round} tastes={tastes}/>
     <div class="onward">
       if game.donkey.next() is some(next) {
-        <button class="gold" on.click={game.play(:next_donkey)}>"Meet {next.title}"</button>
+        // This can appear under the pointer, and a double click mustn't skip the verdict.
+        <button class="gold" on.click={if event.click_count < 2 { game.play(:next_donkey) }}>
+          "Meet {next.title}"
+        </button>
       }
     </div>
   </section>
