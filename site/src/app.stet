@@ -2,6 +2,7 @@ import widgets/tooltips
 import ./game
 import ./views/masthead { Masthead }
 import ./views/notebook_page { NotebookPage }
+import ./views/results { Results }
 import ./views/stage { Stage }
 
 view Page() {
@@ -11,6 +12,7 @@ view Page() {
       <Stage/>
       <NotebookPage round={game.round}/>
     </main>
+    if game.sheet == :results { <Results/> }
     <tooltips.Tooltips/>
   </div>
 }

@@ -19,3 +19,15 @@ pub fn deal(tab: BrowserTab, sides: Str) {
 }
 
 pub fn text_of(tab: BrowserTab, selector: Str) -> Text { tab.texts(css(selector)).join(" | ") }
+
+// In fair 1 these bank 110, 60, 36 and 150, and then Duchess walks.
+pub const winning_sides: List<Text> = ["LLLLRLRRRL", "LLLLL", "LRL", "LLLLR", "LLR"]
+
+// Plays each donkey's cards, banks if it's still there, and opens the results.
+pub fn play_fair(tab: BrowserTab, rounds: [Text]) {
+  for sides in rounds {
+    deal(tab, sides)
+    if tab.is_visible("Bank the pot") { tab.click("Bank the pot") }
+    tab.click(css(".onward button"))
+  }
+}

@@ -38,13 +38,17 @@ pub fn lean(difference: Int) -> Text {
 pub fn hindsight(round: Round, tastes: Tastes, card: Mix) -> Text {
   safe_sides =
     Side.all.filter(side => round.stacks.adding(card, side).are_balanced(tastes, round.patience))
-  outcome = match safe_sides {
+  ending = match safe_sides {
     [] => "would have lost it all. Well judged!"
     [side] => "was safe only on the {side.name}."
     else => "was safe on either side."
   }
 
-  "The next card ({card.describe()}) {outcome}"
+  "The next card ({card.describe()}) {ending}"
+}
+
+pub fn outcome(round: Round) -> Text {
+  if round.phase == :walked { "lost on card {round.turns.size}" } else { "banked {round.pot}" }
 }
 
 pub fn coins(count: Int) -> Text { count.with_noun("coin", "coins") }

@@ -1,7 +1,7 @@
 // The end of a round, when the donkey's secret comes out.
 import ../food { Food, Tastes }
 import ../game
-import ../words { hindsight, number, signed }
+import ../words { hindsight, number, outcome, signed }
 import ./food_art { FoodIcon }
 import ./trail { Trail }
 
@@ -29,13 +29,22 @@ pub view Verdict(tastes: Tastes) {
       }
     </div>
     <Trail round={game.round} tastes={tastes}/>
-    <div class="onward">
-      if game.donkey.next() is some(next) {
-        // This can appear under the pointer, and a double click mustn't skip the verdict.
-        <button class="gold" on.click={if event.click_count < 2 { game.play(:next_donkey) }}>
-          "Meet {next.title}"
-        </button>
-      }
-    </div>
+    <Onward/>
   </section>
+}
+
+view Onward() {
+  live index = Int(game.donkey)
+  live his_total = game.rival_rounds[..@index + 1].sum(round => round.pot)
+
+  <div class="onward">
+    <p class="rival">
+      "Your rival, Buridan, {outcome(game.rival_rounds[@index])} with the same cards."
+    </p>
+    <strong class="standing">"You {game.current.purse()} · Buridan {@his_total}"</strong>
+    // This can appear under the pointer, and a double click mustn't skip the verdict.
+    <button class="gold" on.click={if event.click_count < 2 { game.go_on() }}>
+      if game.donkey.next() is some(next) { "Meet {next.title}" } else { "See the results" }
+    </button>
+  </div>
 }

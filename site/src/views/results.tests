@@ -1,0 +1,40 @@
+import test_tabs { css }
+import ../playing { deal, open_fair_one, play_fair, text_of, winning_sides }
+
+with test_tabs
+
+expect placing(240, 240) == :tied
+
+test "Buridan's round is told only once the player's is over" {
+  tab = open_fair_one()
+  deal(tab, "L")
+  expect tab.count(css(".rival")) == 0
+  tab.click("Bank the pot")
+  expect text_of(tab, ".rival") == "Your rival, Buridan, banked 28 with the same cards."
+  expect text_of(tab, ".standing") == "You 2 · Buridan 28"
+
+  tab.click("Meet Biscuit")
+  deal(tab, "L")
+  tab.click("Bank the pot")
+  expect text_of(tab, ".standing") == "You 6 · Buridan 100"
+}
+
+test "a bold fair beats Buridan, and the results list each round" {
+  tab = open_fair_one()
+  play_fair(tab, winning_sides)
+  expect tab.is_visible("You beat Buridan!")
+  expect text_of(tab, ".totals") == "You banked 356 coins to his 240, on the same cards."
+  expect text_of(tab, "tbody td:nth-child(2)")
+    == "banked 110 | banked 60 | banked 36 | banked 150 | lost on card 3"
+  expect text_of(tab, "tbody td:nth-child(3)")
+    == "banked 28 | banked 72 | lost on card 4 | banked 140 | lost on card 3"
+}
+
+test "a timid fair loses to Buridan, and another starts afresh" {
+  tab = open_fair_one()
+  play_fair(tab, ["L", "L", "L", "L", "L"])
+  expect tab.is_visible("Buridan takes the fair")
+  tab.click("Play another fair")
+  expect tab.count(css("dialog")) == 0 and text_of(tab, ".purse strong") == "0"
+  expect text_of(tab, ".stage h2") == "Clover has all day"
+}
