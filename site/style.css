@@ -29,6 +29,8 @@ h2, h3 { font-family: var(--font-heading) }
 
 button.gold { border: 0; background: var(--gold); box-shadow: 0 3px 0 #a87a16; color: var(--ink); font-weight: 700 }
 button.gold:hover { background: #ffd76e }
+button.chalk { border: 0; background: none; box-shadow: none; color: var(--chalk) }
+button.chalk:hover { background: #fff2 }
 
 .coin {
   display: inline-block;

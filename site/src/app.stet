@@ -1,5 +1,8 @@
+import widgets/dialog
+import widgets/toasts
 import widgets/tooltips
 import ./game
+import ./views/fair_bar { FairBar }
 import ./views/masthead { Masthead }
 import ./views/notebook_page { NotebookPage }
 import ./views/results { Results }
@@ -12,7 +15,10 @@ view Page() {
       <Stage/>
       <NotebookPage round={game.round}/>
     </main>
+    <FairBar/>
     if game.sheet == :results { <Results/> }
+    <dialog.ConfirmDialog/>
+    <toasts.ToastList/>
     <tooltips.Tooltips/>
   </div>
 }

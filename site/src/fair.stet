@@ -1,4 +1,5 @@
 // A fair is a whole game: one round with each donkey. Its number fixes all its tastes and cards.
+import json { Json }
 import random { Rng }
 import ./cards { deal_deck }
 import ./donkeys { Donkey }
@@ -9,6 +10,7 @@ pub const fair_count = 999_999
 
 pub type FairNumber = Int where 1 <= it <= fair_count
 pub type Step = move(Move) | next_donkey
+pub Step is Json
 
 // Every set of tastes is equally likely, which the odds rely on.
 pub fn deal_round(number: FairNumber, donkey: Donkey) -> Round {
@@ -21,6 +23,7 @@ pub type Fair {
   pub readonly number: FairNumber,
   pub readonly donkey: Donkey,
   pub readonly round: Round,
+  pub readonly steps: List<Step> = [],
   earlier_rounds: List<Round> = [],
 }
 
@@ -54,9 +57,11 @@ pub fn Fair.play(edit self, step: Step) {
   claim @purse()
     == old @purse() + if step == :move(:bank) and old @allows(step) { old @round.pot } else { 0 }
 
+  if not @allows(step) { return }
+  @steps.push(step)
   match step {
     :move(move) => @round.play(move)
-    :next_donkey => if @round.is_over() and @donkey.next() is some(next) {
+    :next_donkey => if @donkey.next() is some(next) {
       @earlier_rounds.push(replace(edit @round, deal_round(@number, next)))
       @donkey = next
     }

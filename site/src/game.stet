@@ -1,14 +1,21 @@
 // The fair that's being played.
 import router
+import storage
 import ./buridan
+import ./diary { Diary }
 import ./donkeys { Donkey }
 import ./fair { Fair, FairNumber, Step, deal_round, fair_count }
 
 pub type Sheet = | results
 
-pub var current = Fair(linked_number() else random_number())
+live saved = storage.slot("diary", Diary(), on.outside_change: follow_other_tab())
+
+pub var current: Fair =
+  @saved.value.resume(linked_number() else @saved.value.latest_number() else random_number())
+
 pub var sheet: Sheet? = none
 
+pub live best = @saved.value.best
 pub live round = @current.round
 pub live donkey = @current.donkey
 live number = @current.number
@@ -16,7 +23,18 @@ live number = @current.number
 pub live rival_rounds =
   Donkey.all.map(each_donkey => buridan.play(deal_round(@number, each_donkey)))
 
-pub fn play(step: Step) { @current.play(step) }
+// The address always names the fair, so that it can be reloaded or sent to a friend.
+task show_number {
+  restart on @number
+
+  router.replace("?fair={@number}")
+}
+
+pub fn play(step: Step) {
+  if not @current.allows(step) { return }
+  @current.play(step)
+  save(@current)
+}
 
 // Goes from a finished round to the next donkey, or after the last one to the results.
 pub fn go_on() {
@@ -27,8 +45,13 @@ pub fn close_sheet() { @sheet = none }
 
 pub fn start_new_fair() {
   @current = Fair(random_number())
+  save(@current)
   close_sheet()
 }
+
+fn save(played: Fair) { @saved.change(it => it.record(played)) }
+
+fn follow_other_tab() { @current = @saved.value.resume(@number) }
 
 fn linked_number() -> FairNumber? { FairNumber.of(try router.query("fair")?.to_int()) }
 

@@ -1,4 +1,5 @@
 // One round: one donkey, from its first card until the pot is banked or lost.
+import json { Json }
 import ./food { Mix, Tastes }
 import ./notebook { Notebook, Sighting }
 import ./stacks { Ears, Patience, Side, Stacks }
@@ -8,6 +9,8 @@ pub type Stake = Int where it >= 1
 
 // To peek is to be shown the odds for the card in hand, which halves what that card pays.
 pub type Move = draw | peek | place(Side) | bank
+pub Move is Json
+
 pub type Phase = between_cards | holding | banked | walked
 pub data Turn { card: Mix, side: Side, coins: Int }
 

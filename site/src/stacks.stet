@@ -1,7 +1,10 @@
 // The two stacks, and how a donkey judges between them.
+import json { Json }
 import ./food { Mix, Tastes }
 
 pub type Side = left | right
+pub Side is Json
+
 pub type Ears = left | level | right
 
 // The largest difference between the stacks that a donkey will put up with.

@@ -5,6 +5,7 @@ import widgets/dialog
 import ../donkeys { Donkey }
 import ../game
 import ../words { coins, outcome }
+import ./fair_bar
 
 data Line { donkey: Text, you: Text, buridan: Text }
 Line is fields.Fields
@@ -32,6 +33,7 @@ pub view Results() {
       <Scores/>
       <footer>
         <button class="gold" autofocus on.click={game.start_new_fair()}>"Play another fair"</button>
+        <button on.click={fair_bar.copy_link()}>"Copy its link"</button>
         <button class="ghost" on.click={game.close_sheet()}>"Close"</button>
       </footer>
     </div>

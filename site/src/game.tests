@@ -1,0 +1,71 @@
+import test_tabs { css, open_blank_tab, open_tab }
+import ./playing { deal, open_fair_one, play_fair, text_of }
+
+with test_tabs
+
+test "reloading doesn't get rid of a card that's been drawn, or of a peek" {
+  tab = open_fair_one()
+  deal(tab, "LL")
+  tab.click("Draw a card")
+  tab.click("Peek at odds")
+  tab.reload()
+  expect text_of(tab, ".face p") == "2 carrots" and tab.is_disabled("Bank the pot")
+  expect text_of(tab, ".pot text") == "6" and text_of(tab, ".ladder [aria-current]") == "+3"
+}
+
+test "an address with no proper number resumes the latest fair" {
+  tab = open_fair_one()
+  deal(tab, "LL")
+  tab.visit(each("/", "/?fair=0", "/?fair=hay", "/?fair=1000000"))
+  expect text_of(tab, ".pot text") == "6" and tab.address() == "/?fair=1"
+}
+
+test "two tabs take turns at one fair, and leave a third's alone" {
+  (first, second, third) = (open_fair_one(), open_fair_one(), open_tab("/?fair=2"))
+  deal(first, "L")
+  deal(third, "L")
+  deal(second, "L")
+  first.click("Bank the pot")
+  expect text_of(second, ".purse strong") == "6" and not second.is_visible("Bank the pot")
+  expect text_of(third, ".pot text") == "2" and third.is_visible("Bank the pot")
+}
+
+test "the game goes on when storage is damaged and full" {
+  tab = open_blank_tab()
+  tab.store(:local, "diary", "hee-haw")
+  tab.set_storage_full(true)
+  tab.visit("/?fair=1")
+  deal(tab, "LL")
+  expect text_of(tab, ".pot text") == "6"
+}
+
+test "the best score outlasts its fair" {
+  tab = open_fair_one()
+  expect tab.count(css(".best")) == 0
+  play_fair(tab, ["L", "L", "L", "L", "L"])
+  tab.click("Play another fair")
+  tab.reload()
+  expect text_of(tab, ".best") == "Your best: 38 coins" and text_of(tab, ".purse strong") == "0"
+}
+
+test "leaving a fair that's under way asks first" {
+  tab = open_fair_one()
+  deal(tab, "L")
+  tab.click("New fair")
+  tab.click("Stay")
+  expect text_of(tab, ".pot text") == "2"
+  tab.click("New fair")
+  tab.click("Leave")
+  expect text_of(tab, ".pot text") == "0" and tab.address() != "/?fair=1"
+}
+
+test "a friend's link deals the same fair from its start" {
+  tab = open_fair_one()
+  deal(tab, "L")
+  tab.click("Challenge a friend")
+  link = tab.copied() else panic("nothing was copied")
+  expect link.starts_with("http") and link.ends_with("/?fair=1")
+  friend = open_tab("/?fair=1", browser: "friend")
+  friend.click("Draw a card")
+  expect text_of(friend, ".face p") == "1 carrot"
+}

@@ -1,0 +1,46 @@
+// The foot of the page, which is about the fair as a whole.
+import browser
+import icons { Icon }
+import widgets/dialog
+import widgets/toasts
+import ../game
+import ../words { coins }
+
+pub view FairBar() {
+  <footer>
+    <span>"Fair no. {game.current.number}"</span>
+    if game.best > 0 { <span class="best">"Your best: {coins(game.best)}"</span> }
+    <button class="chalk small" on.click={copy_link()}>
+      <Icon name={icons.link}/>"Challenge a friend"
+    </button>
+    <button class="chalk small" on.click={ask_for_new_fair()}>
+      <Icon name={icons.shuffle}/>"New fair"
+    </button>
+  </footer>
+}
+
+pub action copy_link() {
+  skip if running
+
+  if await Clipboard.write(window.location.href) {
+    toasts.show("Link copied. It deals the same donkeys and cards.", kind: :success)
+  } else {
+    toasts.show("The link couldn’t be copied. Send this page’s address instead.", kind: :error)
+  }
+}
+
+action ask_for_new_fair() {
+  skip if running
+
+  is_under_way = not game.current.steps.is_empty() and not game.current.is_over()
+  if is_under_way
+      and not await dialog.confirm(
+        "Leave this fair unfinished?",
+        accept: "Leave",
+        decline: "Stay",
+      ) {
+    return
+  }
+
+  game.start_new_fair()
+}
