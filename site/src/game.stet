@@ -6,7 +6,7 @@ import ./diary { Diary }
 import ./donkeys { Donkey }
 import ./fair { Fair, FairNumber, Step, deal_round, fair_count }
 
-pub type Sheet = | results
+pub type Sheet = help | results
 
 live saved = storage.slot("diary", Diary(), on.outside_change: follow_other_tab())
 
@@ -40,6 +40,8 @@ pub fn play(step: Step) {
 pub fn go_on() {
   if @current.is_over() { @sheet = :results } else { play(:next_donkey) }
 }
+
+pub fn show_help() { @sheet = :help }
 
 pub fn close_sheet() { @sheet = none }
 

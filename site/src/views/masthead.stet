@@ -1,4 +1,5 @@
 // The top of the page: the title, how the fair has gone so far, and the purse.
+import icons { Icon }
 import ../donkeys { Donkey }
 import ../game
 
@@ -21,6 +22,14 @@ pub view Masthead() {
       <p class="purse">
         <span class="coin"></span><strong>"{game.current.purse()}"</strong>" banked"
       </p>
+      <button
+        class="chalk icon"
+        aria-label="How to play"
+        data-tip="How to play"
+        on.click={game.show_help()}
+      >
+        <Icon name={icons.circle_question_mark}/>
+      </button>
     </div>
   </header>
 }

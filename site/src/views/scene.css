@@ -12,3 +12,6 @@
 .hour-2 { --sky: #74b6e6; --horizon: #e9f2dc; --sun: 610px 100px }
 .hour-3 { --sky: #e8a875; --horizon: #fde7a9; --sun: 700px 135px }
 .hour-4 { --sky: #58498c; --horizon: #f7a072; --sun: 735px 180px }
+
+.speech path { fill: var(--paper); stroke: var(--ink); stroke-width: 2.5; stroke-linejoin: round }
+.speech text { fill: var(--ink); font-size: 21px; text-anchor: middle }

@@ -24,5 +24,20 @@ pub view Scene(donkey: Donkey, round: Round) {
     </g>
     <g transform="translate(150 380)"><Cart round={round} side={:left}/></g>
     <g transform="translate(650 380)"><Cart round={round} side={:right}/></g>
+    if donkey == :clover and round.turns.is_empty() { <Introduction/> }
   </svg>
+}
+
+// The first donkey explains the game, while there's still room above the carts.
+view Introduction() {
+  <g class="speech">
+    <path d="M44 78h242q18 0 18 18v50l30 22-30 2q0 18-18 18H44q-18 0-18-18V96q0-18 18-18z"/>
+    <text x="165" y="112">"My tastes are secret,"</text>
+    <text x="165" y="140">"and I may even dislike"</text>
+    <text x="165" y="168">"some foods."</text>
+    <path d="M756 78H514q-18 0-18 18v50l-30 22 30 2q0 18 18 18h242q18 0 18-18V96q0-18-18-18z"/>
+    <text x="635" y="112">"My ears lean to the better"</text>
+    <text x="635" y="140">"stack. If it’s much better,"</text>
+    <text x="635" y="168">"I’m off, and so is your pot!"</text>
+  </g>
 }

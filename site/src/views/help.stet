@@ -1,0 +1,41 @@
+// The rules, for someone who hasn't played before.
+import widgets/dialog
+import widgets/shortcuts
+import ../food { highest_taste, lowest_taste }
+import ../game
+import ../keys
+import ../words { signed }
+
+pub view Help() {
+  <dialog.Dialog aria-label="How to play" on.close={game.close_sheet()}>
+    <h2 tabindex="-1" autofocus>"How to play"</h2>
+    <ol>
+      <li>
+        <strong>"Every donkey has secret tastes. "</strong>
+        "A piece of hay, a carrot and a thistle are each worth a whole number from "
+        "{signed(lowest_taste)} to {signed(highest_taste)}. Food that it dislikes makes a stack worse!"
+      </li>
+      <li>
+        <strong>"Draw a card, and add it to a stack. "</strong>
+        "The ears lean toward the better one, and your notebook works out what that could mean."
+      </li>
+      <li>
+        <strong>"Keep the stacks close. "</strong>
+        "If their worth differs by more than the donkey’s patience, it walks, and the pot is lost."
+      </li>
+      <li>
+        <strong>"Bank before you draw. "</strong>
+        "The cards grow, and so does their pay. If you’re stuck on one, peek at the odds for half its pay."
+      </li>
+      <li>
+        <strong>"Beat Buridan over five donkeys. "</strong>
+        "The old philosopher gets the same cards as you, but he peeks at every one."
+      </li>
+    </ol>
+    <details class="wide-only">
+      <summary>"Keys"</summary>
+      <shortcuts.Sheet commands={keys.commands}/>
+    </details>
+    <button class="gold" on.click={game.close_sheet()}>"Back to the donkey"</button>
+  </dialog.Dialog>
+}
