@@ -18,10 +18,10 @@ fn heap_spots() -> List<(Int, Int)> {
   cells.map(((column, row)) => (18 * column, -100 - 28 * row))
 }
 
-pub view Cart(round: Round, side: Side) {
+pub view Cart(round: Round, side: Side, on.choose) {
   live pieces = round.turns.filter(turn => turn.side == side).flat_map(turn => turn.card.pieces())
 
-  <g class="cart cart-{side.name}">
+  <g class="cart cart-{side.name}" class.ready={round.allows(:place(side))} on.click={on.choose()}>
     <ellipse class="shadow" rx="120" ry="9"/>
     for index, food in @pieces key index {
       (x, y) = spots[index]

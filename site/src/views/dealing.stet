@@ -2,10 +2,14 @@
 // click can't land on something else.
 import icons { Icon }
 import ../cards { card_sizes }
+import ../food { Mix }
 import ../game
 import ../odds { odds_for }
 import ../stacks { Side }
 import ./card { Card }
+
+// How many pixels sideways a card has to be dragged before letting go places it.
+const swipe_distance = 70.0
 
 pub view Dealing() {
   <div class="dealing">
@@ -13,16 +17,50 @@ pub view Dealing() {
     <div class="hand">
       <Deck/>
       if game.round.card_in_hand() is some(card) {
-        <div class="held"><Card card={card}/></div>
+        <HeldCard card={card}/>
       }
     </div>
     <SideButton side={:right}/>
   </div>
 }
 
+view HeldCard(card: Mix) {
+  var pointer: Int? = none
+  var offset = 0.0
+  live aim: Side? = if @offset.abs() < swipe_distance {
+    none
+  } else if @offset < 0.0 {
+    :left
+  } else {
+    :right
+  }
+
+  fn put_back() {
+    @pointer = none
+    @offset = 0.0
+  }
+
+  fn let_go() {
+    if @aim is some(side) { game.play(:move(:place(side))) }
+    put_back()
+  }
+
+  <div
+    class="held aim-{@aim?.name else "none"}"
+    class.dragged={@pointer is not none}
+    style.translate="{@offset}px"
+    style.rotate="{@offset / 14.0}deg"
+    on.pointerdown={if event.button == 0 and @pointer is none { @pointer = event.id }}
+    on.pointermove={if @pointer == event.id { @offset += event.dx }}
+    on.pointerup={if @pointer == event.id { let_go() }}
+    on.pointercancel={put_back()}
+  >
+    <Card card={card}/>
+  </div>
+}
+
 view Deck() {
   <button
-    id="deck"
     class="plain deck"
     aria-label="Draw a card"
     aria-disabled={not game.round.allows(:draw)}

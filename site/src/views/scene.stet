@@ -1,12 +1,13 @@
 // The picture of a round: the donkey in its meadow, between the two stacks.
 import ../donkeys { Donkey }
 import ../round { Round }
+import ../stacks { Side }
 import ../words
 import ./cart { Cart }
 import ./donkey_art { DonkeyArt }
 import ./meadow { Meadow }
 
-pub view Scene(donkey: Donkey, round: Round) {
+pub view Scene(donkey: Donkey, round: Round, on.choose: Side) {
   <svg
     class="scene hour-{Int(donkey)}"
     viewBox="0 0 800 400"
@@ -22,8 +23,12 @@ pub view Scene(donkey: Donkey, round: Round) {
         has_walked={round.phase == :walked}
       />
     </g>
-    <g transform="translate(150 380)"><Cart round={round} side={:left}/></g>
-    <g transform="translate(650 380)"><Cart round={round} side={:right}/></g>
+    <g transform="translate(150 380)">
+      <Cart round={round} side={:left} on.choose={on.choose(:left)}/>
+    </g>
+    <g transform="translate(650 380)">
+      <Cart round={round} side={:right} on.choose={on.choose(:right)}/>
+    </g>
     if donkey == :clover and round.turns.is_empty() { <Introduction/> }
   </svg>
 }

@@ -16,7 +16,7 @@ pub view Stage() {
         " Walks if the stacks’ worth differs by more."
       </p>
     </header>
-    <Scene donkey={game.donkey} round={game.round}/>
+    <Scene donkey={game.donkey} round={game.round} on.choose={game.play(:move(:place(value)))}/>
     <div class="felt" tabindex="-1">
       <p class="commentary" role="status">{words.status(game.donkey, game.round)}</p>
       if game.round.revealed_tastes() is some(tastes) {
