@@ -5,6 +5,8 @@ import ./buridan
 import ./diary { Diary }
 import ./donkeys { Donkey }
 import ./fair { Fair, FairNumber, Step, deal_round, fair_count }
+import ./sound
+import ./tunes { tune_for }
 
 pub type Sheet = help | results
 
@@ -34,6 +36,7 @@ pub fn play(step: Step) {
   if not @current.allows(step) { return }
   @current.play(step)
   save(@current)
+  if step is :move(move) { sound.play(tune_for(move, @current.round)) }
 }
 
 // Goes from a finished round to the next donkey, or after the last one to the results.

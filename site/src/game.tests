@@ -69,3 +69,10 @@ test "a friend's link deals the same fair from its start" {
   friend.click("Draw a card")
   expect text_of(friend, ".face p") == "1 carrot"
 }
+
+test "the sound stays off once it's been turned off" {
+  tab = open_fair_one()
+  tab.click("Turn the sound off")
+  tab.reload()
+  expect tab.is_visible("Turn the sound on")
+}

@@ -2,6 +2,7 @@
 import icons { Icon }
 import ../donkeys { Donkey }
 import ../game
+import ../sound
 
 pub view Masthead() {
   <header>
@@ -22,6 +23,7 @@ pub view Masthead() {
       <p class="purse">
         <span class="coin"></span><strong>"{game.current.purse()}"</strong>" banked"
       </p>
+      <SoundButton/>
       <button
         class="chalk icon"
         aria-label="How to play"
@@ -32,4 +34,12 @@ pub view Masthead() {
       </button>
     </div>
   </header>
+}
+
+view SoundButton() {
+  live label = if sound.is_on { "Turn the sound off" } else { "Turn the sound on" }
+
+  <button class="chalk icon" aria-label={@label} data-tip={@label} on.click={sound.toggle()}>
+    <Icon name={if sound.is_on { icons.volume_2 } else { icons.volume_x }}/>
+  </button>
 }
