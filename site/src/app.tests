@@ -96,3 +96,11 @@ test "the next donkey has empty stacks, less patience and a higher stake" {
   expect text_of(tab, ".ladder li") == "+4 | +8 | +12 | +16 | +20 | +24 | +28 | +32 | +36 | +40"
   expect text_of(tab, ".purse strong") == "2"
 }
+
+test "a phone fits the page, and shows each food's range beside the cards" {
+  tab = open_fair_one()
+  tab.resize(340, 700)
+  deal(tab, "LRLL")
+  expect text_of(tab, ".crib span") == "−2 to +3 | −1 | −2 to +2"
+  expect not tab.overflows_horizontally(css("html"))
+}

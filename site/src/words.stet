@@ -1,6 +1,6 @@
 // The phrases and sentences in which the page describes a round.
 import ./donkeys { Donkey }
-import ./food { Mix, Tastes }
+import ./food { Food, Mix, Tastes }
 import ./round { Round }
 import ./stacks { Ears, Side }
 
@@ -49,6 +49,12 @@ pub fn hindsight(round: Round, tastes: Tastes, card: Mix) -> Text {
 
 pub fn outcome(round: Round) -> Text {
   if round.phase == :walked { "lost on card {round.turns.size}" } else { "banked {round.pot}" }
+}
+
+pub fn taste_range(suspects: [Tastes], food: Food) -> Text {
+  values = suspects.map(tastes => tastes.for_food(food)).sorted()
+  (lowest, highest) = (values[0], values[values.size - 1])
+  if lowest == highest { signed(lowest) } else { "{signed(lowest)} to {signed(highest)}" }
 }
 
 pub fn coins(count: Int) -> Text { count.with_noun("coin", "coins") }

@@ -2,6 +2,7 @@
 import ../game
 import ../words
 import ./advice { Advice }
+import ./crib { Crib }
 import ./dealing { Dealing }
 import ./pot { Ladder, Pot }
 import ./scene { Scene }
@@ -17,6 +18,7 @@ pub view Stage() {
       </p>
     </header>
     <Scene donkey={game.donkey} round={game.round} on.choose={game.play(:move(:place(value)))}/>
+    <Crib round={game.round}/>
     <div class="felt" tabindex="-1">
       <p class="commentary" role="status">{words.status(game.donkey, game.round)}</p>
       if game.round.revealed_tastes() is some(tastes) {
