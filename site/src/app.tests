@@ -98,9 +98,15 @@ test "the next donkey has empty stacks, less patience and a higher stake" {
 }
 
 test "a phone fits the page, and shows each food's range beside the cards" {
+  set_time_limit(120s)
   tab = open_fair_one()
   tab.resize(340, 700)
   deal(tab, "LRLL")
   expect text_of(tab, ".crib span") == "−2 to +3 | −1 | −2 to +2"
   expect not tab.overflows_horizontally(css("html"))
+}
+
+test "random clicks, keys and reloads never break the page" {
+  set_time_limit(120s)
+  open_fair_one().run_random_steps(150)
 }

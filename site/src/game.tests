@@ -65,13 +65,20 @@ test "a friend's link deals the same fair from its start" {
   tab.click("Challenge a friend")
   link = tab.copied() else panic("nothing was copied")
   expect link.starts_with("http") and link.ends_with("/?fair=1")
-  friend = open_tab("/?fair=1", browser: "friend")
+  friend = open_fair_one(browser: "friend")
   friend.click("Draw a card")
   expect text_of(friend, ".face p") == "1 carrot"
 }
 
-test "the sound stays off once it's been turned off" {
-  tab = open_fair_one()
+test "the game plays with sound at first, which stays off once it's been turned off" {
+  set_time_limit(120s)
+  tab = open_tab("/?fair=1")
+  deal(tab, "L")
+  tab.click("Bank the pot")
+  tab.click("Meet Biscuit")
+  deal(tab, "LLR")
+  expect text_of(tab, ".lineup :is(.won, .lost)") == "+2 | walked"
+
   tab.click("Turn the sound off")
   tab.reload()
   expect tab.is_visible("Turn the sound on")

@@ -6,9 +6,15 @@
 //   Carrots    1   0   2   2   1   1   2   2   4   2
 //   Thistles   0   1   0   0   2   3   2   0   1   0
 //   Worth     -1   1  -2   0  -3  -4  -2   6  -1  10
-import test_tabs { BrowserTab, css, open_tab }
+import test_tabs { BrowserTab, css, open_blank_tab }
 
-pub fn open_fair_one() -> BrowserTab { open_tab("/?fair=1") }
+// The sound is off, since a test that makes any has to run in Chromium, which is much slower.
+pub fn open_fair_one(browser: Str = "tab") -> BrowserTab {
+  tab = open_blank_tab(browser: browser)
+  tab.store(:local, "sound", "false")
+  tab.visit("/?fair=1")
+  tab
+}
 
 // Draws a card for each letter, and adds it to the left for an L or the right for an R.
 pub fn deal(tab: BrowserTab, sides: Str) {

@@ -16,6 +16,7 @@ fn touch_card() -> BrowserTab {
 }
 
 test "a card that's swiped to a side goes on that stack" {
+  set_time_limit(120s)
   side = each("left", "right")
   tab = touch_card()
   tab.finger_move(css(".to-{side}"), 50.0, 60.0)
@@ -24,6 +25,7 @@ test "a card that's swiped to a side goes on that stack" {
 }
 
 test "a swipe that's taken back or interrupted leaves the card in hand" {
+  set_time_limit(120s)
   tab = touch_card()
   tab.finger_move(css(".to-left"), 50.0, 60.0)
   expect tab.count(css(".held.aim-left")) == 1

@@ -20,6 +20,7 @@ test "Buridan's round is told only once the player's is over" {
 }
 
 test "a bold fair beats Buridan, and the results list each round" {
+  set_time_limit(120s)
   tab = open_fair_one()
   play_fair(tab, winning_sides)
   expect tab.is_visible("You beat Buridan!")
