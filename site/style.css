@@ -7,6 +7,7 @@
   --font-heading: "Iowan Old Style", "Palatino Linotype", Palatino, Georgia, "DejaVu Serif", serif;
   --ink: #3a2a22;
   --faint-ink: #6f5d4e;
+  --pen: #31587f;
   --paper: #fdf6e3;
   --rule: #e4d7b8;
   --night: #1b2d25;

@@ -27,7 +27,7 @@ view Dial(percent: Int) {
       d="M-42 0a42 42 0 0 1 84 0"
       pathLength="100"
       stroke-dasharray="{percent} 200"
-      stroke="hsl({percent * percent / 85} 65% 62%)"
+      stroke="hsl({percent * percent / 85} 55% 62%)"
     />
     <text y="1">"{percent}%"</text>
   </svg>

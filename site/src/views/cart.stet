@@ -21,7 +21,13 @@ fn heap_spots() -> List<(Int, Int)> {
 pub view Cart(round: Round, side: Side, on.choose) {
   live pieces = round.turns.filter(turn => turn.side == side).flat_map(turn => turn.card.pieces())
 
-  <g class="cart cart-{side.name}" class.ready={round.allows(:place(side))} on.click={on.choose()}>
+  // The click is just a shortcut for the buttons beside the card, which a keyboard can reach.
+  <g
+    role="presentation"
+    class="cart cart-{side.name}"
+    class.ready={round.allows(:place(side))}
+    on.click={on.choose()}
+  >
     <ellipse class="shadow" rx="120" ry="9"/>
     for index, food in @pieces key index {
       (x, y) = spots[index]

@@ -1,7 +1,7 @@
 .dealing {
   display: grid;
   grid-template-columns: minmax(0, 9.5rem) auto minmax(0, 9.5rem);
-  gap: clamp(0.5rem, 2vw, 1.25rem);
+  gap: clamp(0.5rem, 2cqw, 1.25rem);
   align-items: center;
   justify-content: center;
 }

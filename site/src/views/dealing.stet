@@ -63,13 +63,17 @@ view Deck() {
   <button
     class="plain deck"
     aria-label="Draw a card"
+    aria-describedby="next-card"
     aria-disabled={not game.round.allows(:draw)}
     on.click={game.play(:move(:draw))}
   >
     if card_sizes.get(game.round.turns.size) is some(size) {
-      <span><strong>"Draw"</strong><small>{Int(size).with_noun("piece", "pieces")}</small></span>
+      <span>
+        <strong>"Draw"</strong>
+        <small id="next-card">{Int(size).with_noun("piece", "pieces")}</small>
+      </span>
     } else {
-      <span><small>"No cards left"</small></span>
+      <span><small id="next-card">"No cards left"</small></span>
     }
   </button>
 }

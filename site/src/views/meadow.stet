@@ -7,7 +7,7 @@ pub view Meadow() {
       <path d="M{x} {y}a17 17 0 0 1 9-31a25 25 0 0 1 47-7a20 20 0 0 1 16 38z"/>
     }
   </g>
-  <path class="far" d="M-500 230Q-250 150 0 215Q130 150 330 215T700 190T1300 220V400H-500z"/>
+  <path class="far" d="M-500 230Q-300 160-150 205T100 195T380 215T700 190T1300 220V400H-500z"/>
   for (x, y) in [(-90, 232), (28, 240), (282, 236), (540, 240), (772, 226), (880, 232)] key x {
     <path class="tree" d="M{x} {y}v-14c-22-2-16-44 3-44s25 42 3 44v14z"/>
   }

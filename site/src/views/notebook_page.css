@@ -19,12 +19,12 @@ p { margin: 0; color: var(--faint-ink); font-size: 0.8rem }
 .tally strong { color: var(--ink); font-size: 1.15rem }
 
 .likelihoods { display: grid; grid-template-columns: auto 3.6rem repeat(6, 1fr); gap: 3px; align-items: center; margin-top: 3px; font-size: 0.85rem; line-height: 2rem }
-.likelihoods s { color: #a89a85; text-align: center; text-decoration: line-through 2px var(--risk) }
+.likelihoods s { color: #a89a85; text-align: center; text-decoration: line-through 1px var(--risk) }
 .possible { position: relative; isolation: isolate; overflow: hidden; border-radius: 6px; box-shadow: inset 0 0 0 1.5px var(--food); font-weight: 700; text-align: center }
 .possible i { position: absolute; inset: auto 0 0; z-index: -1; background: var(--food); opacity: 0.5; transition: height 0.5s }
 
 .clues { display: flex; flex-wrap: wrap; gap: 0.25rem; margin: 0; padding: 0; list-style: none }
-.clues li { margin: 0; padding: 0.1rem 0.45rem; border-radius: 6px; background: #f1e6ca; font-size: 0.85rem; font-weight: 700 }
+.clues li { margin: 0; padding: 0.1rem 0.45rem; border-radius: 6px; background: #f1e6ca; font-size: 0.78rem; font-weight: 700 }
 .clues li:last-child { box-shadow: inset 0 0 0 1.5px var(--ink) }
 .clue { display: flex; gap: 2px; align-items: center }
 .clue b { margin: 0 0.2rem; color: var(--risk); font-size: 1rem; line-height: 1 }

@@ -79,7 +79,9 @@ view Clue(sighting: Sighting) {
 
 view Terms(mix: Mix) {
   if mix == Mix {} { "0" }
-  for food in Food.all {
-    if mix.count(food) > 0 { "{mix.count(food)}" <FoodIcon food={food}/> }
+  for index, food in Food.all.filter(food => mix.count(food) > 0) key food {
+    if index > 0 { "+ " }
+    "{mix.count(food)}"
+    <FoodIcon food={food}/>
   }
 }

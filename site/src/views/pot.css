@@ -24,6 +24,6 @@ li[aria-current] { box-shadow: inset 0 0 0 2px var(--gold); color: var(--gold) }
 @keyframes drop { from { translate: 0 -40px; scale: 0.3 } }
 @keyframes swell { 50% { scale: 1.3 } }
 
-@container (width < 42rem) {
+@container (width < 36rem) {
   svg { width: 5rem }
 }

@@ -33,7 +33,7 @@ pub view Results() {
       <Scores/>
       <footer>
         <button class="gold" autofocus on.click={game.start_new_fair()}>"Play another fair"</button>
-        <button on.click={fair_bar.copy_link()}>"Copy its link"</button>
+        <button on.click={fair_bar.copy_link()}>"Challenge a friend"</button>
         <button class="ghost" on.click={game.close_sheet()}>"Close"</button>
       </footer>
     </div>

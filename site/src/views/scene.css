@@ -14,4 +14,20 @@
 .hour-4 { --sky: #58498c; --horizon: #f7a072; --sun: 735px 180px }
 
 .speech path { fill: var(--paper); stroke: var(--ink); stroke-width: 2.5; stroke-linejoin: round }
-.speech text { fill: var(--ink); font-size: 21px; text-anchor: middle }
+.speech text { fill: var(--ink); font: 21px Arial, sans-serif; text-anchor: middle }
+
+.shower circle { fill: var(--gold); stroke: #a87a16; stroke-width: 3; animation: fall 1.1s ease-in }
+
+.bray {
+  fill: var(--risk);
+  stroke: var(--paper);
+  stroke-width: 9;
+  stroke-linejoin: round;
+  paint-order: stroke;
+  font: italic 700 46px var(--font-heading);
+  text-anchor: middle;
+  animation: burst 0.5s cubic-bezier(0.3, 1.8, 0.5, 1);
+}
+
+@keyframes fall { to { translate: 0 450px } }
+@keyframes burst { from { scale: 0.2 } }

@@ -30,6 +30,10 @@ pub view Scene(donkey: Donkey, round: Round, on.choose: Side) {
       <Cart round={round} side={:right} on.choose={on.choose(:right)}/>
     </g>
     if donkey == :clover and round.turns.is_empty() { <Introduction/> }
+    if round.phase == :banked { <CoinShower count={4 * round.turns.size}/> }
+    if round.phase == :walked {
+      <Bray x={if round.ears() == :left { 490 } else { 310 }}/>
+    }
   </svg>
 }
 
@@ -45,4 +49,22 @@ view Introduction() {
     <text x="635" y="140">"stack. If it’s much better,"</text>
     <text x="635" y="168">"I’m off, and so is your pot!"</text>
   </g>
+}
+
+view CoinShower(count: Int) {
+  <g class="shower">
+    // The multipliers just scatter the coins, across the sky and over a second.
+    for coin in 0..count {
+      <circle
+        cx={(330 + coin * 173) % 800}
+        cy="-20"
+        r="12"
+        style.animation-delay="{coin * 277 % 1000}ms"
+      />
+    }
+  </g>
+}
+
+view Bray(x: Int) {
+  <g transform="translate({x} 150) rotate(-6)"><text class="bray">"Hee-haw!"</text></g>
 }

@@ -1,4 +1,4 @@
-.stage { container-type: inline-size; overflow: clip; border-radius: 18px; background: var(--felt); box-shadow: 0 10px 30px #0006 }
+.stage { container-type: inline-size; align-self: start; overflow: clip; border-radius: 18px; background: var(--felt); box-shadow: 0 10px 30px #0006 }
 
 header {
   display: flex;
@@ -18,9 +18,9 @@ h2 small { color: var(--faint-ink); font-size: 0.9rem; font-style: italic; font-
 
 .felt { --ring: var(--gold); display: grid; gap: 0.7rem; padding: 0.7rem clamp(0.6rem, 2vw, 1.25rem) 0.9rem; outline: none }
 .commentary { margin: 0; font-size: 1rem; font-weight: 600; line-height: 1.35; text-align: center; text-wrap: balance }
-.controls { display: grid; grid-template-columns: 9.5rem 1fr 9.5rem; gap: 0.9rem; align-items: center; min-height: 10.75rem }
+.controls { display: grid; grid-template-columns: 1fr 3fr 1fr; gap: 0.9rem; align-items: center; min-height: 10.75rem }
 
-@container (width < 42rem) {
+@container (width < 36rem) {
   .commentary { min-height: 2lh; font-size: 0.9rem }
   .controls { grid-template-columns: 1fr 1fr }
   .controls :global(.dealing) { grid-area: 1 / 1 / 2 / 3 }

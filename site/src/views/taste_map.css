@@ -6,10 +6,10 @@ text { font-size: 9px; text-anchor: middle }
 .carrots { fill: #b04a0c; text-anchor: end }
 .ruling { stroke: var(--rule) }
 
-.suspect { fill: var(--ink); stroke: var(--ink); background: var(--ink) }
+.suspect { fill: var(--pen); stroke: var(--pen); background: var(--pen) }
 .cleared { fill: var(--paper); stroke: var(--faint-ink); border: 1px solid }
 .bolts { fill: #f2583a }
-.halved { background: linear-gradient(90deg, #f2583a 50%, var(--ink) 50%) }
+.halved { background: linear-gradient(90deg, #f2583a 50%, var(--pen) 50%) }
 .truth { fill: none; stroke: var(--risk); stroke-width: 2.5; border: 2px solid var(--risk) }
 
 .legend { display: flex; flex-wrap: wrap; gap: 0 0.6rem; align-content: start; min-height: 2lh; margin: 0.3rem 0 0; color: var(--faint-ink); font-size: 0.75rem }
