@@ -1,3 +1,5 @@
+import ./food { Tastes }
+
 fn bank_one_card(edit fair: Fair) {
   for move in [Move.draw, Move.place(:left), Move.bank] { fair.play(:move(move)) }
 }
@@ -30,4 +32,39 @@ test "a pot isn't in the purse until it's banked" {
 
 test "the deal depends on the fair's number" {
   expect Fair(1).round == Fair(1).round and Fair(1).round != Fair(2).round
+}
+
+// This shares no sums with the game, so it checks the helpers that the claims take on trust.
+test "a dealt round matches a plain model" (number: FairNumber, donkey: Donkey, choices: u16) {
+  var round = deal_round(number, donkey)
+  while round.allows(:draw) {
+    round.play(:draw)
+    round.play(:place(if (choices >> round.turns.size) % 2 == 0 { :left } else { :right }))
+  }
+
+  round.play(:bank)
+  truth = round.revealed_tastes() else panic("the round is over")
+  actual = model_differences(round, truth)
+  expect actual[..actual.size - 1].all(difference => difference.abs() <= donkey.patience)
+  expect (round.phase == :walked) == (actual[actual.size - 1].abs() > donkey.patience)
+
+  leans = actual.map(difference => difference.clamp(-1, 1))
+  fitting = all_tastes().filter(tastes => {
+    model_differences(round, tastes).map(difference => difference.clamp(-1, 1)) == leans
+  })
+
+  expect round.notebook.entries == fitting
+}
+
+fn model_differences(round: Round, tastes: Tastes) -> List<Int> {
+  var differences = List<Int>(), total = 0
+  for turn in round.turns {
+    worth = tastes.hay * Int(turn.card.hay)
+      + tastes.carrots * Int(turn.card.carrots)
+      + tastes.thistles * Int(turn.card.thistles)
+    total += if turn.side == :right { worth } else { -worth }
+    differences.push(total)
+  }
+
+  differences
 }

@@ -47,9 +47,16 @@ pub fn Round.new(tastes: Tastes, take deck: List<Mix>, patience: Patience, stake
 
 pub fn Round.is_over(self) -> Bool { @phase is :banked | :walked }
 
-pub fn Round.ears(self) -> Ears { @stacks.ears(@tastes) }
+pub fn Round.ears(self) -> Ears {
+  claim (result == :left) == (@tastes.worth(@stacks.left) > @tastes.worth(@stacks.right))
+  claim (result == :right) == (@tastes.worth(@stacks.right) > @tastes.worth(@stacks.left))
+
+  @stacks.ears(@tastes)
+}
 
 pub fn Round.card_in_hand(self) -> Mix? {
+  claim (result is not none) == (@phase == :holding)
+
   if @phase == :holding { @deck[@turns.size] } else { none }
 }
 
@@ -94,6 +101,10 @@ pub fn Round.play(edit self, move: Move) {
   claim @tastes == old @tastes and @patience == old @patience and @stake == old @stake
   claim @deck == old @deck
   claim if old @is_over() or not old @allows(move) { identical(self, old self) }
+
+  claim if move == :draw and old @phase == :between_cards and old @turns.size < @deck.size {
+    @phase == :holding
+  }
 
   // A card that's been drawn has to be placed, so the pot can be banked only before a draw.
   claim if old @phase == :holding and move is not :place(_) { @phase == :holding }
