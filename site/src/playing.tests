@@ -26,6 +26,12 @@ pub fn deal(tab: BrowserTab, sides: Str) {
 
 pub fn text_of(tab: BrowserTab, selector: Str) -> Text { tab.texts(css(selector)).join(" | ") }
 
+// How far across the window an element's middle is.
+pub fn middle_of(tab: BrowserTab, selector: Str) -> F64 {
+  box = tab.bounding_box(css(selector))
+  box.x + box.width / 2.0
+}
+
 // In fair 1 these bank 110, 60, 36 and 150, and then Duchess walks.
 pub const winning_sides: List<Text> = ["LLLLRLRRRL", "LLLLL", "LRL", "LLLLR", "LLR"]
 

@@ -19,6 +19,9 @@ test "a peek shows each side's odds, and halves the card's pay" {
   expect text_of(tab, ".to-right .chance") == "74% safe"
   expect tab.count(css(".bolts.if-left")) == 2 and tab.count(css(".bolts.if-right")) == 5
 
+  // An arc from the top that goes counterclockwise is the dot's left half.
+  expect tab.count(css(`.bolts.if-left[d="M0-6a6 6 0 0 0 0 12z"]`)) == 2
+
   tab.click(css(".to-left"))
   expect text_of(tab, ".ladder .won") == "+2 | +4 | +6 | +8 | +5"
   expect text_of(tab, ".pot text") == "25"

@@ -39,6 +39,13 @@ test "tastes that would have walked keep their dots, but hollow" {
   expect tab.is_visible("9 could be true.") and tab.is_visible("2 would have walked by now.")
 }
 
+test "a value that only hollow dots have is crossed out" {
+  tab = open_fair_one()
+  deal(tab, "LRLL")
+  expect tab.count(css(".grids svg:last-child .cleared")) == 12
+  expect text_of(tab, ".food-thistles s") == "+3"
+}
+
 test "the true tastes are ringed, in the right place, once the round is over" {
   tab = open_fair_one()
   deal(tab, "L")

@@ -34,3 +34,14 @@ test "after the whole deck, there's only the pot to bank" {
   tab.click("Bank the pot")
   expect text_of(tab, ".purse strong") == "110" and tab.count(css(".hindsight")) == 0
 }
+
+test "a double click on Bank doesn't skip the verdict" {
+  set_time_limit(120s)
+  tab = open_fair_one()
+
+  // At this width, the next button appears just where Bank was.
+  tab.resize(540, 1000)
+  deal(tab, "L")
+  tab.double_click("Bank the pot")
+  expect tab.is_visible("Meet Biscuit") and text_of(tab, ".purse strong") == "2"
+}
