@@ -39,9 +39,10 @@ test "a double click on Bank doesn't skip the verdict" {
   set_time_limit(120s)
   tab = open_fair_one()
 
-  // At this width, the next button appears just where Bank was.
+  // At this width, the next button appears where the top of Bank was.
   tab.resize(540, 1000)
   deal(tab, "L")
+  tab.point_at("Bank the pot", 50.0, 4.0)
   tab.double_click("Bank the pot")
   expect tab.is_visible("Meet Biscuit") and text_of(tab, ".purse strong") == "2"
 }
