@@ -1,5 +1,5 @@
 import test_tabs { css, open_tab }
-import ./playing { deal, open_fair_one, text_of }
+import ./playing { deal, leave_verdict, open_fair_one, text_of }
 
 with test_tabs
 
@@ -90,7 +90,7 @@ test "the next donkey has empty stacks, less patience and a higher stake" {
   tab = open_fair_one()
   deal(tab, "L")
   tab.click("Bank the pot")
-  tab.click("Meet Biscuit")
+  leave_verdict(tab)
   expect tab.count(css(".piece")) == 0 and text_of(tab, ".pot text") == "0"
   expect text_of(tab, ".patience strong") == "Patience 6"
   expect text_of(tab, ".ladder li") == "+4 | +8 | +12 | +16 | +20 | +24 | +28 | +32 | +36 | +40"
@@ -107,6 +107,6 @@ test "a phone fits the page, and shows each food's range beside the cards" {
 }
 
 test "random clicks, keys and reloads never break the page" {
-  set_time_limit(120s)
+  set_time_limit(300s)
   open_fair_one().run_random_steps(150)
 }

@@ -1,5 +1,5 @@
 import test_tabs { css, open_blank_tab, open_tab }
-import ./playing { deal, open_fair_one, play_fair, text_of }
+import ./playing { deal, leave_verdict, open_fair_one, play_fair, text_of }
 
 with test_tabs
 
@@ -31,6 +31,7 @@ test "two tabs take turns at one fair, and leave a third's alone" {
 }
 
 test "the game goes on when storage is damaged and full" {
+  set_time_limit(120s)
   tab = open_blank_tab()
   tab.store(:local, "diary", "hee-haw")
   tab.set_storage_full(true)
@@ -75,7 +76,7 @@ test "the game plays with sound at first, which stays off once it's been turned 
   tab = open_tab("/?fair=1")
   deal(tab, "L")
   tab.click("Bank the pot")
-  tab.click("Meet Biscuit")
+  leave_verdict(tab)
   deal(tab, "LLR")
   expect text_of(tab, ".lineup :is(.won, .lost)") == "+2 | walked"
 

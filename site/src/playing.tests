@@ -6,7 +6,7 @@
 //   Carrots    1   0   2   2   1   1   2   2   4   2
 //   Thistles   0   1   0   0   2   3   2   0   1   0
 //   Worth     -1   1  -2   0  -3  -4  -2   6  -1  10
-import test_tabs { BrowserTab, css, open_blank_tab }
+import test_tabs { BrowserTab, css, open_blank_tab, wait }
 
 // The sound is off, since a test that makes any has to run in Chromium, which is much slower.
 pub fn open_fair_one(browser: Str = "tab") -> BrowserTab {
@@ -22,6 +22,12 @@ pub fn deal(tab: BrowserTab, sides: Str) {
     tab.click("Draw a card")
     tab.click(css(if side == 'L' { ".to-left" } else { ".to-right" }))
   }
+}
+
+// Takes a moment over a round's verdict, and then leaves it.
+pub fn leave_verdict(tab: BrowserTab) {
+  wait(500ms)
+  tab.click(css(".onward button"))
 }
 
 pub fn text_of(tab: BrowserTab, selector: Str) -> Text { tab.texts(css(selector)).join(" | ") }
@@ -40,6 +46,6 @@ pub fn play_fair(tab: BrowserTab, rounds: [Text]) {
   for sides in rounds {
     deal(tab, sides)
     if tab.is_visible("Bank the pot") { tab.click("Bank the pot") }
-    tab.click(css(".onward button"))
+    leave_verdict(tab)
   }
 }

@@ -1,5 +1,5 @@
 import test_tabs { css }
-import ../playing { deal, open_fair_one, play_fair, text_of, winning_sides }
+import ../playing { deal, leave_verdict, open_fair_one, play_fair, text_of, winning_sides }
 
 with test_tabs
 
@@ -13,7 +13,7 @@ test "Buridan's round is told only once the player's is over" {
   expect text_of(tab, ".rival") == "Your rival, Buridan, banked 28 with the same cards."
   expect text_of(tab, ".standing") == "You 2 · Buridan 28"
 
-  tab.click("Meet Biscuit")
+  leave_verdict(tab)
   deal(tab, "L")
   tab.click("Bank the pot")
   expect text_of(tab, ".standing") == "You 6 · Buridan 100"

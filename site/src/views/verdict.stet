@@ -34,16 +34,22 @@ pub view Verdict(tastes: Tastes) {
 }
 
 view Onward() {
+  var is_ready = false
   live index = Int(game.donkey)
   live his_total = game.rival_rounds[..@index + 1].sum(round => round.pot)
+
+  // The button can appear under the pointer, and a double click or tap mustn't skip the verdict.
+  task get_ready {
+    await sleep(400ms)
+    @is_ready = true
+  }
 
   <div class="onward">
     <p class="rival">
       "Your rival, Buridan, {outcome(game.rival_rounds[@index])} with the same cards."
     </p>
     <strong class="standing">"You {game.current.purse()} · Buridan {@his_total}"</strong>
-    // This can appear under the pointer, and a double click mustn't skip the verdict.
-    <button class="gold" on.click={if event.click_count < 2 { game.go_on() }}>
+    <button class="gold" on.click={if @is_ready { game.go_on() }}>
       if game.donkey.next() is some(next) { "Meet {next.title}" } else { "See the results" }
     </button>
   </div>

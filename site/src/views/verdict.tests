@@ -43,6 +43,10 @@ test "a double click on Bank doesn't skip the verdict" {
   tab.resize(540, 1000)
   deal(tab, "L")
   tab.point_at("Bank the pot", 50.0, 4.0)
-  tab.double_click("Bank the pot")
+  for _ in 0..2 {
+    tab.pointer_down()
+    tab.pointer_up()
+  }
+
   expect tab.is_visible("Meet Biscuit") and text_of(tab, ".purse strong") == "2"
 }
