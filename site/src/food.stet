@@ -17,7 +17,13 @@ pub fn Mix.count(self, food: Food) -> Int {
   }
 }
 
+pub spec fn is_sum(total: Mix, first: Mix, second: Mix) -> Bool {
+  every food: Food { total.count(food) == first.count(food) + second.count(food) }
+}
+
 pub fn Mix.plus(self, other: Mix) -> Mix {
+  claim is_sum(result, self, other)
+
   Mix {
     hay: @hay + other.hay,
     carrots: @carrots + other.carrots,
@@ -59,6 +65,9 @@ pub fn Tastes.for_food(self, food: Food) -> Taste {
 }
 
 pub fn Tastes.worth(self, mix: Mix) -> Int {
+  // Each piece counts once, at the donkey's taste for that food.
+  claim result == Food.all.sum(food => @for_food(food) * mix.count(food))
+
   @hay * Int(mix.hay) + @carrots * Int(mix.carrots) + @thistles * Int(mix.thistles)
 }
 

@@ -1,6 +1,6 @@
 // The two stacks, and how a donkey judges between them.
 import json { Json }
-import ./food { Mix, Tastes }
+import ./food { Mix, Tastes, is_sum }
 
 pub type Side = left | right
 pub Side is Json
@@ -20,6 +20,18 @@ pub fn Stacks.on(self, side: Side) -> Mix {
 }
 
 pub fn Stacks.adding(self, card: Mix, side: Side) -> Stacks {
+  // The chosen stack gains just what's on the card, and the other is left alone.
+  claim match side {
+    :left => is_sum(result.left, @left, card) and result.right == @right
+    :right => is_sum(result.right, @right, card) and result.left == @left
+  }
+
+  // So a card tips every donkey toward its side, by what it's worth to that donkey.
+  claim every tastes: Tastes {
+    tip = result.difference(tastes) - @difference(tastes)
+    tastes.worth(card) == if side == :right { tip } else { -tip }
+  }
+
   match side {
     :left => Stacks { ..self, left: @left.plus(card) }
     :right => Stacks { ..self, right: @right.plus(card) }
@@ -38,6 +50,8 @@ pub fn Stacks.ears(self, tastes: Tastes) -> Ears {
 }
 
 pub fn Stacks.are_balanced(self, tastes: Tastes, patience: Patience) -> Bool {
+  claim result == (-patience <= tastes.worth(@left) - tastes.worth(@right) <= patience)
+
   @difference(tastes).abs() <= patience
 }
 
