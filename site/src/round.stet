@@ -40,9 +40,23 @@ pub type Round {
   claim @pot == if @phase == :walked { 0 } else { @turns.sum(turn => turn.coins) }
   claim @pot >= 0
   claim if @phase == :holding { @turns.size < @deck.size }
+  // A peek is only ever at the card in hand.
+  claim if @has_peeked { @phase == :holding }
 
 pub fn Round.new(tastes: Tastes, take deck: List<Mix>, patience: Patience, stake: Stake) -> Round {
+  claim result.tastes == tastes and result.deck == old deck
+  claim result.patience == patience and result.stake == stake
+  claim result.is_untouched()
+
   Round { tastes, deck, patience, stake, notebook: Notebook() }
+}
+
+pub spec fn Round.is_untouched(self) -> Bool {
+  @phase == :between_cards
+    and @stacks == Stacks {}
+    and @pot == 0
+    and @turns.is_empty()
+    and @notebook.sightings.is_empty()
 }
 
 pub fn Round.is_over(self) -> Bool { @phase is :banked | :walked }
@@ -56,6 +70,9 @@ pub fn Round.ears(self) -> Ears {
 
 pub fn Round.card_in_hand(self) -> Mix? {
   claim (result is not none) == (@phase == :holding)
+
+  // The cards come in the deck's order, so none is skipped or seen early.
+  claim result is none or result == @deck.get(@turns.size)
 
   if @phase == :holding { @deck[@turns.size] } else { none }
 }
@@ -121,6 +138,28 @@ pub fn Round.play(edit self, move: Move) {
           + [Sighting { stacks: @stacks, ears: @ears(), stayed: @phase != :walked }]
       and (@phase == :walked or (@phase == :between_cards and @pot > old @pot))
   }
+
+  // The nth card pays 2 × n × the stake, or half of that after a peek, which is what was offered.
+  claim if move is :place(_) and old @phase == :holding and @phase != :walked {
+    paid = @pot - old @pot
+    paid == (if old @has_peeked { 1 } else { 2 }) * @turns.size * @stake and paid == old @pay()
+  }
+
+  // A peek starts only when it's asked for, and ends with its card.
+  claim @has_peeked
+    == (old @phase == :holding and @phase == :holding and (move == :peek or old @has_peeked))
+
+  // Each placed card is recorded with its side and its pay, and earlier turns never change.
+  claim if move is :place(side) and old @card_in_hand() is some(card) {
+    coins = if @phase == :walked { 0 } else { old @pay() }
+    @turns == old @turns + [Turn { card, side, coins }]
+  } else {
+    @turns == old @turns
+  }
+
+  // Nothing is drawn or banked unless the player asks, and an empty pot is never banked.
+  claim if @phase == :holding and old @phase != :holding { move == :draw }
+  claim if @phase == :banked and old @phase != :banked { move == :bank and @pot > 0 }
 
   if not @allows(move) { return }
   match move {
