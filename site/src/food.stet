@@ -75,6 +75,7 @@ pub const taste_scale: List<Taste> = [-2, -1, 0, 1, 2, 3]
 
 pub fn all_tastes() -> List<Tastes> {
   claim every tastes: Tastes { result.has(tastes) }
+  claim result.all_distinct(tastes => tastes)
 
   taste_scale.flat_map(hay => taste_scale.flat_map(carrots => taste_scale.map(thistles => Tastes {
     hay,

@@ -16,6 +16,8 @@ pub type Notebook { pub readonly sightings: List<Sighting>, pub readonly entries
   claim every tastes: Tastes {
     @entries.has(tastes) == every sighting in @sightings { sighting.ears_fit(tastes) }
   }
+  // None is there twice, which would skew the tally and the odds.
+  claim @entries.all_distinct(tastes => tastes)
 
 pub fn Notebook.new() -> Notebook { Notebook { sightings: [], entries: all_tastes() } }
 
@@ -34,6 +36,8 @@ pub fn Notebook.suspects(self, patience: Patience) -> List<Tastes> {
       sighting.ears_fit(tastes) and sighting.hooves_fit(tastes, patience)
     }
   }
+
+  claim result.all_distinct(tastes => tastes)
 
   @entries.filter(tastes => @sightings.all(sighting => sighting.hooves_fit(tastes, patience)))
 }

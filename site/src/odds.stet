@@ -1,6 +1,6 @@
 // The odds that the donkey stays. They come from the notebook, and never from the true tastes.
 import ./cards { card_sizes, cards_of_size }
-import ./food { Mix }
+import ./food { Mix, Tastes }
 import ./round { Round }
 import ./stacks { Side }
 
@@ -10,6 +10,7 @@ pub data Odds { stays: Size, out_of: Size } where stays <= out_of and out_of > 0
 pub fn Odds.percent(self) -> Int {
   claim (result == 100) == (@stays == @out_of)
   claim (result == 0) == (@stays == 0)
+  claim (result * @out_of - 100 * @stays).abs() < @out_of
 
   if @stays == 0 { return 0 }
   if @stays == @out_of { return 100 }
@@ -17,10 +18,21 @@ pub fn Odds.percent(self) -> Int {
 }
 
 pub fn odds_for(round: Round, card: Mix, side: Side) -> Odds {
+  // Each suspect counts once, and counts as staying if this card would leave it within its
+  // patience.
+  claim result.out_of == round.suspects().size
+  claim result.stays == round.suspects().count(tastes => would_stay(round, card, side, tastes))
+
   stacks = round.stacks.adding(card, side)
   suspects = round.suspects()
   stays = suspects.count(tastes => stacks.are_balanced(tastes, round.patience))
   Odds { stays, out_of: suspects.size }
+}
+
+spec fn would_stay(round: Round, card: Mix, side: Side, tastes: Tastes) -> Bool {
+  left = tastes.worth(round.stacks.left) + if side == :left { tastes.worth(card) } else { 0 }
+  right = tastes.worth(round.stacks.right) + if side == :right { tastes.worth(card) } else { 0 }
+  (left - right).abs() <= round.patience
 }
 
 // The odds of getting through the next card, for someone who puts it on its safer side.
@@ -32,6 +44,10 @@ pub fn odds_for_next_card(round: Round) -> Odds? {
 
 // If the odds are the same, this is the side that the ears lean away from.
 pub fn safer_side(round: Round, card: Mix) -> Side {
+  claim every side: Side {
+    odds_for(round, card, result).stays >= odds_for(round, card, side).stays
+  }
+
   left = odds_for(round, card, :left).stays
   right = odds_for(round, card, :right).stays
   if right > left or (right == left and round.ears() == :left) { :right } else { :left }

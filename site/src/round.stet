@@ -91,6 +91,12 @@ pub fn Round.forgone_card(self) -> Mix? {
 // The tastes that explain all that the donkey has done.
 pub fn Round.suspects(self) -> List<Tastes> {
   claim result.has(@tastes)
+  claim result.all_distinct(tastes => tastes)
+  claim every tastes: Tastes {
+    result.has(tastes) == every sighting in @notebook.sightings {
+      sighting.ears_fit(tastes) and sighting.hooves_fit(tastes, @patience)
+    }
+  }
 
   @notebook.suspects(@patience)
 }
