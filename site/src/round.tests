@@ -1,5 +1,10 @@
 const tastes = Tastes { hay: 1, carrots: 3, thistles: -2 }
 
+// Other files' tests can look at what the player can't.
+pub fn true_tastes(round: Round) -> Tastes { round.tastes }
+
+pub fn whole_deck(round: Round) -> List<Mix> { round.deck }
+
 // The cards are worth 3, 1 and -1 to this donkey, whose patience is 4 and whose stake is 5.
 fn sample() -> Round {
   Round(tastes, [Mix { carrots: 1 }, Mix { hay: 1 }, Mix { hay: 1, thistles: 1 }], 4, 5)
