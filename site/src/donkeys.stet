@@ -10,4 +10,11 @@ pub table Donkey | title: Str | patience: Patience | stake: Stake | motto: Str {
   duchess        | "Duchess"  | 3                  | 8            | "is never kept waiting"
 }
 
-pub fn Donkey.next(self) -> Donkey? { Donkey.all.get(Int(self) + 1) }
+pub fn Donkey.next(self) -> Donkey? {
+  claim match result {
+    some(next) => Int(next) == Int(self) + 1 and next.patience < @patience and next.stake > @stake
+    none => Int(self) == 4
+  }
+
+  Donkey.all.get(Int(self) + 1)
+}

@@ -14,9 +14,15 @@ pub Step is Json
 
 // Every set of tastes is equally likely, which the odds rely on.
 pub fn deal_round(number: FairNumber, donkey: Donkey) -> Round {
+  claim is_with(result, donkey) and result.is_untouched()
+
   var rng = random.stream(number, Int(donkey))
   tastes = rng.choice(all_tastes()) else panic("there are always tastes to choose from")
   Round(tastes, deal_deck(edit rng), donkey.patience, donkey.stake)
+}
+
+spec fn is_with(round: Round, donkey: Donkey) -> Bool {
+  round.patience == donkey.patience and round.stake == donkey.stake
 }
 
 pub type Fair {
@@ -26,15 +32,48 @@ pub type Fair {
   pub readonly steps: List<Step> = [],
   earlier_rounds: List<Round> = [],
 }
+  // The round has its own donkey's patience and stake, and the deal that the number fixes.
+  claim is_with(@round, @donkey)
+  claim @round.has_same_deal(deal_round(@number, @donkey))
+  // Each earlier donkey has had one round, which was played to its end.
+  claim @earlier_rounds.size == Int(@donkey)
+  claim every round in @earlier_rounds { round.is_over() }
+  // A round that's under way is never dealt again or left.
+  claim every method { @continues(old self) }
+
+// Whether this is the other fair, perhaps further on.
+pub spec fn Fair.continues(self, earlier: Fair) -> Bool {
+  same_round = if @donkey == earlier.donkey {
+    some(@round)
+  } else {
+    @earlier_rounds.get(Int(earlier.donkey))
+  }
+
+  @number == earlier.number
+    and earlier.earlier_rounds.is_prefix_of(@earlier_rounds)
+    and same_round is some(round)
+    and round.continues(earlier.round)
+}
 
 pub fn Fair.new(number: FairNumber) -> Fair {
+  claim result.number == number and result.donkey == :clover
+  claim result.round.is_untouched() and result.steps.is_empty() and result.purse() == 0
+
   Fair { number, donkey: :clover, round: deal_round(number, :clover) }
 }
 
-pub fn Fair.is_over(self) -> Bool { @round.is_over() and @donkey.next() is none }
+pub fn Fair.is_over(self) -> Bool {
+  claim result == every donkey: Donkey { @finished_round(donkey) is not none }
+
+  @round.is_over() and @donkey.next() is none
+}
 
 // This is none until the donkey's round is over.
 pub fn Fair.finished_round(self, donkey: Donkey) -> Round? {
+  claim if result is some(round) { round.is_over() }
+  claim (result is not none)
+    == (Int(donkey) < Int(@donkey) or (donkey == @donkey and @round.is_over()))
+
   if donkey == @donkey and @round.is_over() { @round } else { @earlier_rounds.get(Int(donkey)) }
 }
 
@@ -56,6 +95,23 @@ pub fn Fair.play(edit self, step: Step) {
   // Banking pays the pot into the purse once, and nothing else changes the purse.
   claim @purse()
     == old @purse() + if step == :move(:bank) and old @allows(step) { old @round.pot } else { 0 }
+
+  // A move changes the round just as the round's own rules say, and the donkey stays.
+  claim if step is :move(move) {
+    @round == (old @round).after(move) and @donkey == old @donkey
+  }
+
+  // The next donkey comes exactly when it's asked for after a finished round, and starts afresh.
+  claim if step == :next_donkey {
+    if old @round.is_over() and old @donkey.next() is some(next) {
+      @donkey == next and @round.is_untouched()
+    } else {
+      identical(self, old self)
+    }
+  }
+
+  // Just the steps that were taken are recorded.
+  claim if old @allows(step) { @steps == old @steps + [step] } else { identical(self, old self) }
 
   if not @allows(step) { return }
   @steps.push(step)

@@ -59,6 +59,26 @@ pub spec fn Round.is_untouched(self) -> Bool {
     and @notebook.sightings.is_empty()
 }
 
+pub spec fn Round.has_same_deal(self, other: Round) -> Bool {
+  @tastes == other.tastes and @deck == other.deck
+}
+
+// Whether this is the other round, perhaps further on. No turn, draw or peek has been taken back.
+pub spec fn Round.continues(self, earlier: Round) -> Bool {
+  @has_same_deal(earlier)
+    and earlier.turns.is_prefix_of(@turns)
+    and (if earlier.is_over() { self == earlier })
+    and (if earlier.phase == :holding and @turns.size == earlier.turns.size {
+      @phase == :holding and (@has_peeked or not earlier.has_peeked)
+    })
+}
+
+pub spec fn Round.after(self, move: Move) -> Round {
+  var round = self
+  round.play(move)
+  round
+}
+
 pub fn Round.is_over(self) -> Bool { @phase is :banked | :walked }
 
 pub fn Round.ears(self) -> Ears {
