@@ -12,12 +12,30 @@ SavedFair is Json
 pub type Diary { fairs: List<SavedFair> = [], pub readonly best: Int = 0 }
 pub Diary is Json
 
-pub fn Diary.new() -> Diary { Diary {} }
+pub fn Diary.new() -> Diary {
+  claim result.best == 0 and result.latest_number() is none
+
+  Diary {}
+}
 
 pub fn Diary.latest_number(self) -> FairNumber? { @fairs.last()?.number }
 
 pub fn Diary.record(edit self, fair: Fair) {
   claim @best >= old @best
+
+  // Only a finished fair can set the best score, and it does whenever its purse is larger.
+  claim @best == old @best or (fair.is_over() and @best == fair.purse())
+  claim if fair.is_over() { @best >= fair.purse() }
+
+  // The fair is saved as it stands, as the latest, in place of any older copy.
+  claim @fairs.last() == SavedFair { number: fair.number, steps: fair.steps }
+  claim @fairs.count(saved => saved.number == fair.number) == 1
+
+  // The others stay as they were, except that the oldest makes way when there's no room.
+  claim {
+    others = (old @fairs).filter(saved => saved.number != fair.number)
+    @fairs[..@fairs.size - 1] == if others.size < 20 { others } else { others[1..] }
+  }
 
   @fairs.retain(saved => saved.number != fair.number)
   @fairs.push(SavedFair { number: fair.number, steps: fair.steps })
@@ -27,6 +45,8 @@ pub fn Diary.record(edit self, fair: Fair) {
 
 // The fair as it was left, or from its start if it isn't in the diary.
 pub fn Diary.resume(self, number: FairNumber) -> Fair {
+  claim result.number == number
+
   var resumed = Fair(number)
   if @fairs.first_where(saved => saved.number == number) is some(saved) {
     for step in saved.steps { resumed.play(step) }

@@ -1,3 +1,5 @@
+import ./fair { steps_to_the_end }
+
 test "a fair resumes just as it was left" (number: FairNumber, steps: List<Step>) {
   var played = Fair(number), diary = Diary()
   for step in steps {
@@ -6,6 +8,21 @@ test "a fair resumes just as it was left" (number: FairNumber, steps: List<Step>
   }
 
   expect json.decode<Diary>(json.encode(diary)).resume(number) == played
+}
+
+test "a whole fair resumes from each step, and sets the best score only at its end" (
+  number: FairNumber,
+  seed: Int,
+) {
+  var played = Fair(number), diary = Diary()
+  for step in steps_to_the_end(number, seed) {
+    expect diary.best == 0
+    played.play(step)
+    diary.record(played)
+    expect json.decode<Diary>(json.encode(diary)).resume(number) == played
+  }
+
+  expect json.decode<Diary>(json.encode(diary)).best == played.purse()
 }
 
 test "only the latest twenty fairs are kept" {

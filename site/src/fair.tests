@@ -4,6 +4,18 @@ fn bank_one_card(edit fair: Fair) {
   for move in [Move.draw, Move.place(:left), Move.bank] { fair.play(:move(move)) }
 }
 
+// Random steps seldom get past the first donkey, so this chooses among those that are allowed.
+pub fn steps_to_the_end(number: FairNumber, seed: Int) -> List<Step> {
+  moves = [Move.draw, Move.peek, Move.place(:left), Move.place(:right), Move.bank]
+  steps = moves.map(move => Step.move(move)) + [Step.next_donkey]
+  var fair = Fair(number), rng = random.new(seed)
+  while not fair.is_over() {
+    fair.play(rng.choice(steps.filter(step => fair.allows(step))) else panic("the fair is stuck"))
+  }
+
+  fair.steps
+}
+
 test "a first card is always safe, and the five stakes add up" (number: FairNumber) {
   var fair = Fair(number)
   for donkey in Donkey.all {
