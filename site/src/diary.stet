@@ -28,7 +28,7 @@ pub fn Diary.record(edit self, fair: Fair) {
   claim if fair.is_over() { @best >= fair.purse() }
 
   // The fair is saved as it stands, as the latest, in place of any older copy.
-  claim @fairs.last() == SavedFair { number: fair.number, steps: fair.steps }
+  claim @latest_number() == fair.number and @steps_of(fair.number) == fair.steps
   claim @fairs.count(saved => saved.number == fair.number) == 1
 
   // The others stay as they were, except that the oldest makes way when there's no room.
@@ -43,14 +43,15 @@ pub fn Diary.record(edit self, fair: Fair) {
   if fair.is_over() { @best = max(@best, fair.purse()) }
 }
 
+pub fn Diary.steps_of(self, number: FairNumber) -> List<Step> {
+  @fairs.first_where(saved => saved.number == number)?.steps else []
+}
+
 // The fair as it was left, or from its start if it isn't in the diary.
 pub fn Diary.resume(self, number: FairNumber) -> Fair {
   claim result.number == number
 
   var resumed = Fair(number)
-  if @fairs.first_where(saved => saved.number == number) is some(saved) {
-    for step in saved.steps { resumed.play(step) }
-  }
-
+  resumed.catch_up(@steps_of(number))
   resumed
 }

@@ -123,3 +123,17 @@ pub fn Fair.play(edit self, step: Step) {
     }
   }
 }
+
+// Takes the rest of a longer record's steps. One that's shorter, or went another way, is ignored.
+pub fn Fair.catch_up(edit self, steps: [Step]) {
+  claim if not (old @steps).is_prefix_of(steps) { identical(self, old self) }
+
+  taken = @steps.size
+  if steps.size < taken or steps[..taken] != @steps { return }
+  spec before = self
+  for step in steps[taken..] {
+    invariant @continues(before)
+
+    @play(step)
+  }
+}

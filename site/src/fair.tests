@@ -35,6 +35,17 @@ test "a donkey can't be skipped" {
   expect fair == Fair(1)
 }
 
+test "a fair catches up only with a record that starts with its own steps" {
+  (draw, left, right) = (Step.move(:draw), Step.move(:place(:left)), Step.move(:place(:right)))
+  var fair = Fair(1)
+  fair.catch_up([draw, left])
+  fair.catch_up([draw])
+  fair.catch_up([draw, right, draw])
+  expect fair.steps == [draw, left]
+  fair.catch_up([draw, left, draw, right])
+  expect fair.steps == [draw, left, draw, right]
+}
+
 test "a pot isn't in the purse until it's banked" {
   var fair = Fair(1)
   fair.play(:move(:draw))

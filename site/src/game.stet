@@ -56,7 +56,8 @@ pub fn start_new_fair() {
 
 fn save(played: Fair) { @saved.change(it => it.record(played)) }
 
-fn follow_other_tab() { @current = @saved.value.resume(@number) }
+// The diary may have lost this fair, or have an older copy, so the fair is never rebuilt from it.
+fn follow_other_tab() { @current.catch_up(@saved.value.steps_of(@number)) }
 
 fn linked_number() -> FairNumber? { FairNumber.of(try router.query("fair")?.to_int()) }
 

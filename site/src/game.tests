@@ -30,6 +30,22 @@ test "two tabs take turns at one fair, and leave a third's alone" {
   expect text_of(third, ".pot text") == "2" and third.is_visible("Bank the pot")
 }
 
+test "a round isn't dealt again when another tab pushes its fair out of the diary" {
+  set_time_limit(120s)
+  (tab, other) = (open_fair_one(), open_tab("/?fair=2"))
+  deal(tab, "LL")
+  for _ in 0..20 { other.click("New fair") }
+  expect text_of(tab, ".pot text") == "6"
+}
+
+test "a round isn't taken back when the diary is erased, damaged, or overwritten by a stale tab" {
+  diary: Str? = each(none, "hee-haw", `{"fairs":[{"number":1,"steps":[{"move":"draw"}]}],"best":0}`)
+  tab = open_fair_one()
+  deal(tab, "LL")
+  tab.store(:local, "diary", diary)
+  expect text_of(tab, ".pot text") == "6"
+}
+
 test "the game goes on when storage is damaged and full" {
   set_time_limit(120s)
   tab = open_blank_tab()
