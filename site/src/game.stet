@@ -49,7 +49,7 @@ pub fn show_help() { @sheet = :help }
 pub fn close_sheet() { @sheet = none }
 
 pub fn start_new_fair() {
-  @current = Fair(random_number())
+  @current = Fair(unplayed_number())
   save(@current)
   close_sheet()
 }
@@ -62,3 +62,10 @@ fn follow_other_tab() { @current.catch_up(@saved.value.steps_of(@number)) }
 fn linked_number() -> FairNumber? { FairNumber.of(try router.query("fair")?.to_int()) }
 
 fn random_number() -> FairNumber { 1 + Random.below(fair_count) }
+
+fn unplayed_number() -> FairNumber {
+  loop {
+    candidate = random_number()
+    if candidate != @number and @saved.value.steps_of(candidate).is_empty() { return candidate }
+  }
+}

@@ -1,5 +1,5 @@
 import test_tabs { css, open_blank_tab, open_tab }
-import ./playing { deal, leave_verdict, open_fair_one, play_fair, text_of }
+import ./playing { deal, leave_verdict, open_fair, open_fair_one, play_fair, text_of }
 
 with test_tabs
 
@@ -74,6 +74,23 @@ test "leaving a fair that's under way asks first" {
   tab.click("New fair")
   tab.click("Leave")
   expect text_of(tab, ".pot text") == "0" and tab.address() != "/?fair=1"
+}
+
+// A test's page always draws these numbers first.
+const random_numbers = [601_809, 546_366]
+
+test "a new fair isn't the one that's open, even if its number comes up" {
+  tab = open_fair(random_numbers[0])
+  tab.click("New fair")
+  expect tab.address() == "/?fair={random_numbers[1]}"
+}
+
+test "a new fair doesn't wipe one that was left unfinished, even if its number comes up" {
+  tab = open_fair_one()
+  deal(open_fair(random_numbers[0]), "LL")
+  tab.click("New fair")
+  expect tab.address() == "/?fair={random_numbers[1]}"
+  expect text_of(open_fair(random_numbers[0]), ".pot text") == "6"
 }
 
 test "a friend's link deals the same fair from its start" {

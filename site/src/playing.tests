@@ -9,12 +9,14 @@
 import test_tabs { BrowserTab, css, open_blank_tab, wait }
 
 // The sound is off, since a test that makes any has to run in Chromium, which is much slower.
-pub fn open_fair_one(browser: Str = "tab") -> BrowserTab {
+pub fn open_fair(number: Int, browser: Str = "tab") -> BrowserTab {
   tab = open_blank_tab(browser: browser)
   tab.store(:local, "sound", "false")
-  tab.visit("/?fair=1")
+  tab.visit("/?fair={number}")
   tab
 }
+
+pub fn open_fair_one(browser: Str = "tab") -> BrowserTab { open_fair(1, browser: browser) }
 
 // Draws a card for each letter, and adds it to the left for an L or the right for an R.
 pub fn deal(tab: BrowserTab, sides: Str) {
