@@ -1,6 +1,7 @@
 import widgets/dialog
 import widgets/toasts
 import widgets/tooltips
+import ./fair { Fair }
 import ./game
 import ./keys
 import ./views/fair_bar { FairBar }
@@ -9,6 +10,15 @@ import ./views/masthead { Masthead }
 import ./views/notebook_page { NotebookPage }
 import ./views/results { Results }
 import ./views/stage { Stage }
+
+// No handler starts a fair or takes a step in one, except by way of these functions.
+claim never uses Fair.new except [game.opening_fair, game.start_new_fair]
+claim never uses Fair.play except [game.opening_fair, game.play, game.follow_other_tab]
+
+// A fair that's under way is left only if the player agrees.
+claim before game.start_new_fair() {
+  Fair.is_under_way returned false or dialog.confirm returned true
+}
 
 view Page() {
   <div class="light page" on.keydown={keys.press(event)}>

@@ -38,6 +38,7 @@ pub type Fair {
   // Each earlier donkey has had one round, which was played to its end.
   claim @earlier_rounds.size == Int(@donkey)
   claim every round in @earlier_rounds { round.is_over() }
+  claim if @steps.is_empty() { @donkey == :clover and @round.is_untouched() }
   // A round that's under way is never dealt again or left.
   claim every method { @continues(old self) }
 
@@ -66,6 +67,12 @@ pub fn Fair.is_over(self) -> Bool {
   claim result == every donkey: Donkey { @finished_round(donkey) is not none }
 
   @round.is_over() and @donkey.next() is none
+}
+
+pub fn Fair.is_under_way(self) -> Bool {
+  claim result or @is_over() or (@donkey == :clover and @round.is_untouched())
+
+  not @steps.is_empty() and not @is_over()
 }
 
 // This is none until the donkey's round is over.

@@ -12,9 +12,7 @@ pub type Sheet = help | results
 
 live saved = storage.slot("diary", Diary(), on.outside_change: follow_other_tab())
 
-pub var current: Fair =
-  @saved.value.resume(linked_number() else @saved.value.latest_number() else random_number())
-
+pub var current = opening_fair()
 pub var sheet: Sheet? = none
 
 pub live best = @saved.value.best
@@ -25,6 +23,9 @@ live number = @current.number
 pub live rival_rounds =
   Donkey.all.map(each_donkey => buridan.play(deal_round(@number, each_donkey)))
 
+// The results give away every round, so they're open only once the fair is over.
+tested claim if @sheet == :results { @current.is_over() }
+
 // The address always names the fair, so that it can be reloaded or sent to a friend.
 task show_number {
   restart on @number
@@ -33,6 +34,9 @@ task show_number {
 }
 
 pub fn play(step: Step) {
+  // A step that's allowed is always taken, and the diary is always written.
+  claim Fair.allows(step: step) returned false or (Fair.play(step: step) called and save called)
+
   if not @current.allows(step) { return }
   @current.play(step)
   save(@current)
@@ -52,6 +56,10 @@ pub fn start_new_fair() {
   @current = Fair(unplayed_number())
   save(@current)
   close_sheet()
+}
+
+fn opening_fair() -> Fair {
+  @saved.value.resume(linked_number() else @saved.value.latest_number() else random_number())
 }
 
 fn save(played: Fair) { @saved.change(it => it.record(played)) }

@@ -29,11 +29,10 @@ pub action copy_link() {
   }
 }
 
-action ask_for_new_fair() {
+pub action ask_for_new_fair() {
   skip if running
 
-  is_under_way = not game.current.steps.is_empty() and not game.current.is_over()
-  if is_under_way
+  if game.current.is_under_way()
       and not await dialog.confirm(
         "Leave this fair unfinished?",
         accept: "Leave",

@@ -32,7 +32,9 @@ pub view Results() {
       <p class="totals">"You banked {coins(@yours)} to his {@his}, on the same cards."</p>
       <Scores/>
       <footer>
-        <button class="gold" autofocus on.click={game.start_new_fair()}>"Play another fair"</button>
+        <button class="gold" autofocus on.click={fair_bar.ask_for_new_fair()}>
+          "Play another fair"
+        </button>
         <button on.click={fair_bar.copy_link()}>"Challenge a friend"</button>
         <button class="ghost" on.click={game.close_sheet()}>"Close"</button>
       </footer>
