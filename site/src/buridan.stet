@@ -1,19 +1,25 @@
 // The rival is Jean Buridan, the philosopher after whom the undecided donkey is named. He plays the
 // same donkeys and cards, and knows only what a player would.
 import ./odds { odds_for_next_card, safer_side }
-import ./round { Round }
+import ./round { Move, Round }
+
+pub fn play(take round: Round) -> Round {
+  // He makes no other move, even on a copy to see what would happen, and doesn't stop early.
+  claim before Round.play(seen, move) { move == next_move(seen) }
+  claim result.continues(old round) and not result.allows(next_move(result))
+
+  loop {
+    move = next_move(round)
+    if not round.allows(move) { return round }
+    round.play(move)
+  }
+}
 
 // He never guesses, so he peeks at every card and takes half pay.
-pub fn play(take round: Round) -> Round {
-  while round.allows(:draw) and is_worth_drawing(round) {
-    round.play(:draw)
-    round.play(:peek)
-    card = round.card_in_hand() else panic("a card was just drawn")
-    round.play(:place(safer_side(round, card)))
-  }
-
-  round.play(:bank)
-  round
+pub fn next_move(round: Round) -> Move {
+  if round.allows(:peek) { return :peek }
+  if round.card_in_hand() is some(card) { return :place(safer_side(round, card)) }
+  if round.allows(:draw) and is_worth_drawing(round) { :draw } else { :bank }
 }
 
 // Whether one more card would leave him with more, on average, than banking now.

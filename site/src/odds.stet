@@ -2,7 +2,7 @@
 import ./cards { card_sizes, cards_of_size }
 import ./food { Mix, Tastes }
 import ./round { Round }
-import ./stacks { Side }
+import ./stacks { Patience, Side, Stacks }
 
 pub data Odds { stays: Size, out_of: Size } where stays <= out_of and out_of > 0
 
@@ -23,9 +23,8 @@ pub fn odds_for(round: Round, card: Mix, side: Side) -> Odds {
   claim result.out_of == round.suspects().size
   claim result.stays == round.suspects().count(tastes => would_stay(round, card, side, tastes))
 
-  stacks = round.stacks.adding(card, side)
   suspects = round.suspects()
-  stays = suspects.count(tastes => stacks.are_balanced(tastes, round.patience))
+  stays = count_staying(suspects, round.stacks.adding(card, side), round.patience)
   Odds { stays, out_of: suspects.size }
 }
 
@@ -38,8 +37,21 @@ spec fn would_stay(round: Round, card: Mix, side: Side, tastes: Tastes) -> Bool 
 // The odds of getting through the next card, for someone who puts it on its safer side.
 pub fn odds_for_next_card(round: Round) -> Odds? {
   size = try card_sizes.get(round.turns.size)
-  best = cards_of_size(size).map(card => odds_for(round, card, safer_side(round, card)))
-  Odds { stays: best.sum(odds => odds.stays), out_of: best.sum(odds => odds.out_of) }
+  forecast(cards_of_size(size), round.stacks, round.suspects(), round.patience)
+}
+
+fn forecast(cards: [Mix], stacks: Stacks, suspects: [Tastes], patience: Patience) -> Odds {
+  stays = cards.sum(
+    card => max(
+      count_staying(suspects, stacks.adding(card, :left), patience),
+      count_staying(suspects, stacks.adding(card, :right), patience),
+    )
+  )
+  Odds { stays, out_of: cards.size * suspects.size }
+}
+
+fn count_staying(suspects: [Tastes], stacks: Stacks, patience: Patience) -> Size {
+  suspects.count(tastes => stacks.are_balanced(tastes, patience))
 }
 
 // If the odds are the same, this is the side that the ears lean away from.

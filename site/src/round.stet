@@ -36,6 +36,7 @@ pub type Round {
     sighting.ears_fit(@tastes) and sighting.hooves_fit(@tastes, @patience)
   }
   claim @notebook.entries.has(@tastes)
+  claim @stacks == (@notebook.sightings.last()?.stacks else Stacks {})
   // A donkey that walks takes the whole pot, and nothing else ever takes from it.
   claim @pot == if @phase == :walked { 0 } else { @turns.sum(turn => turn.coins) }
   claim @pot >= 0
@@ -71,6 +72,13 @@ pub spec fn Round.continues(self, earlier: Round) -> Bool {
     and (if earlier.phase == :holding and @turns.size == earlier.turns.size {
       @phase == :holding and (@has_peeked or not earlier.has_peeked)
     })
+}
+
+// Whether two rounds differ in nothing but their tastes and the cards that haven't been drawn.
+pub spec fn Round.looks_like(self, other: Round) -> Bool {
+  identical(other, Round { ..self, tastes: other.tastes, deck: other.deck })
+    and @deck.size == other.deck.size
+    and @card_in_hand() == other.card_in_hand()
 }
 
 pub spec fn Round.after(self, move: Move) -> Round {

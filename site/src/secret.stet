@@ -1,0 +1,76 @@
+// Proofs that a round keeps its secret. Each compares two rounds that may have different tastes and
+// undrawn cards, so whatever is the same for both can't give those away.
+import ./buridan
+import ./donkeys { Donkey }
+import ./food { Mix, Tastes }
+import ./odds { odds_for, odds_for_next_card, safer_side }
+import ./round { Move, Round, Stake }
+import ./stacks { Patience, Side }
+import ./tunes { tune_for }
+import ./words
+
+pub proof fn rounds_start_alike(
+  tastes: (Tastes, Tastes),
+  decks: (List<Mix>, List<Mix>),
+  patience: Patience,
+  stake: Stake,
+) {
+  require decks.0.size == decks.1.size
+  claim Round(tastes.0, decks.0, patience, stake)
+    .looks_like(Round(tastes.1, decks.1, patience, stake))
+}
+
+// A move tells the player nothing but the card that's drawn, the ears, and whether the donkey
+// walks.
+pub proof fn rounds_stay_alike(first: Round, second: Round, move: Move) {
+  require first.looks_like(second)
+
+  claim if played(first, move) returns one and played(second, move) returns other {
+    if one.card_in_hand() == other.card_in_hand()
+        and one.ears() == other.ears()
+        and (one.phase == :walked) == (other.phase == :walked) {
+      one.looks_like(other)
+    }
+  }
+}
+
+fn played(take round: Round, move: Move) -> Round {
+  round.play(move)
+  round
+}
+
+pub proof fn rounds_answer_alike(first: Round, second: Round) {
+  require first.looks_like(second)
+  claim first.ears() == second.ears() and first.suspects() == second.suspects()
+  claim first.pay() == second.pay()
+  claim every move: Move { first.allows(move) == second.allows(move) }
+  claim if not first.is_over() {
+    first.revealed_tastes() == second.revealed_tastes()
+      and first.forgone_card() == second.forgone_card()
+  }
+}
+
+pub proof fn odds_are_alike(first: Round, second: Round, card: Mix) {
+  require first.looks_like(second)
+  claim every side: Side { odds_for(first, card, side) == odds_for(second, card, side) }
+  claim safer_side(first, card) == safer_side(second, card)
+}
+
+pub proof fn forecasts_are_alike(first: Round, second: Round) {
+  require first.looks_like(second)
+  claim odds_for_next_card(first) == odds_for_next_card(second)
+}
+
+pub proof fn buridan_chooses_alike(first: Round, second: Round) {
+  require first.looks_like(second)
+  claim buridan.next_move(first) == buridan.next_move(second)
+
+  forecasts_are_alike(first, second)
+  if first.card_in_hand() is some(card) { odds_are_alike(first, second, card) }
+}
+
+pub proof fn commentary_is_alike(first: Round, second: Round, donkey: Donkey, move: Move) {
+  require first.looks_like(second)
+  claim words.status(donkey, first) == words.status(donkey, second)
+  claim identical(tune_for(move, first), tune_for(move, second))
+}
