@@ -79,7 +79,7 @@ test "a dealt round matches a plain model" (number: FairNumber, donkey: Donkey, 
   expect round.notebook.entries == fitting
 }
 
-fn model_differences(round: Round, tastes: Tastes) -> List<Int> {
+pub fn model_differences(round: Round, tastes: Tastes) -> List<Int> {
   var differences = List<Int>(), total = 0
   for turn in round.turns {
     worth = tastes.hay * Int(turn.card.hay)
