@@ -1,9 +1,35 @@
 // The rival is Jean Buridan, the philosopher after whom the undecided donkey is named. He plays the
 // same donkeys and cards, and knows only what a player would.
+import ./donkeys { Donkey }
+import ./fair { Fair, FairNumber, deal_round }
 import ./odds { odds_for_next_card, safer_side }
 import ./round { Move, Round }
 
-pub fn play(take round: Round) -> Round {
+// His whole fair. The rounds are private, since a finished one reveals its donkey's tastes and
+// cards.
+pub type Scorecard { rounds: List<Round> }
+  claim @rounds.size == Donkey.all.size
+
+pub fn Scorecard.new(number: FairNumber) -> Scorecard {
+  claim every donkey: Donkey {
+    result.rounds[Int(donkey)].continues(deal_round(number, donkey))
+  }
+
+  Scorecard { rounds: Donkey.all.map(donkey => play(deal_round(number, donkey))) }
+}
+
+pub fn Scorecard.revealed_in(self, fair: Fair) -> List<Round> {
+  // His round with a donkey is revealed exactly when the player's own is over.
+  claim every donkey: Donkey {
+    (Int(donkey) < result.size) == (fair.finished_round(donkey) is not none)
+  }
+
+  claim result.is_prefix_of(@rounds)
+
+  @rounds[..Int(fair.donkey) + if fair.round.is_over() { 1 } else { 0 }]
+}
+
+fn play(take round: Round) -> Round {
   // He makes no other move, even on a copy to see what would happen, and doesn't stop early.
   claim before Round.play(seen, move) { move == next_move(seen) }
   claim result.continues(old round) and not result.allows(next_move(result))

@@ -1,10 +1,9 @@
 // The fair that's being played.
 import router
 import storage
-import ./buridan
+import ./buridan { Scorecard }
 import ./diary { Diary }
-import ./donkeys { Donkey }
-import ./fair { Fair, FairNumber, Step, deal_round, fair_count }
+import ./fair { Fair, FairNumber, Step, fair_count }
 import ./sound
 import ./tunes { tune_for }
 
@@ -20,8 +19,10 @@ pub live round = @current.round
 pub live donkey = @current.donkey
 live number = @current.number
 
-pub live rival_rounds =
-  Donkey.all.map(each_donkey => buridan.play(deal_round(@number, each_donkey)))
+live rival = Scorecard(@number)
+
+// Buridan's rounds, with just the donkeys whose secrets are out.
+pub live rival_rounds = @rival.revealed_in(@current)
 
 // The results give away every round, so they're open only once the fair is over.
 tested claim if @sheet == :results { @current.is_over() }

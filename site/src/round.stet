@@ -61,7 +61,10 @@ pub spec fn Round.is_untouched(self) -> Bool {
 }
 
 pub spec fn Round.has_same_deal(self, other: Round) -> Bool {
-  @tastes == other.tastes and @deck == other.deck
+  @tastes == other.tastes
+    and @deck == other.deck
+    and @patience == other.patience
+    and @stake == other.stake
 }
 
 // Whether this is the other round, perhaps further on. No turn, draw or peek has been taken back.
