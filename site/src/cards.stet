@@ -13,19 +13,11 @@ pub fn cards_of_size(size: u8) -> List<Mix> {
 
   var cards = List<Mix>()
   for hay in 0..=size {
-    invariant every card: Mix {
-      cards.has(card) == (size_of(card) == size and card.hay < hay)
-    }
-
-    invariant cards.all_distinct(card => card)
-
     for carrots in 0..=size - hay {
       invariant every card: Mix {
         is_earlier = card.hay < hay or (card.hay == hay and card.carrots < carrots)
         cards.has(card) == (size_of(card) == size and is_earlier)
       }
-
-      invariant cards.all_distinct(card => card)
 
       cards.push(Mix { hay, carrots, thistles: size - hay - carrots })
     }

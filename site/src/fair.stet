@@ -137,10 +137,5 @@ pub fn Fair.catch_up(edit self, steps: [Step]) {
 
   taken = @steps.size
   if steps.size < taken or steps[..taken] != @steps { return }
-  spec before = self
-  for step in steps[taken..] {
-    invariant @continues(before)
-
-    @play(step)
-  }
+  for step in steps[taken..] { @play(step) }
 }

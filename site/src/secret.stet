@@ -64,9 +64,6 @@ pub proof fn forecasts_are_alike(first: Round, second: Round) {
 pub proof fn buridan_chooses_alike(first: Round, second: Round) {
   require first.looks_like(second)
   claim buridan.next_move(first) == buridan.next_move(second)
-
-  forecasts_are_alike(first, second)
-  if first.card_in_hand() is some(card) { odds_are_alike(first, second, card) }
 }
 
 pub proof fn commentary_is_alike(first: Round, second: Round, donkey: Donkey, move: Move) {
