@@ -46,6 +46,16 @@ test "a round isn't taken back when the diary is erased, damaged, or overwritten
   expect text_of(tab, ".pot text") == "6"
 }
 
+test "a tab that slept through three rounds doesn't wipe them with its next move" {
+  (tab, other) = (open_fair_one(), open_fair_one(browser: "other"))
+  deal(tab, "L")
+  play_fair(other, ["LLLLRRRL", "L", "L"])
+  tab.store(:local, "diary", other.stored(:local, "diary"), is_heard: false)
+  tab.click("Draw a card")
+  tab.reload()
+  expect text_of(tab, ".lineup :is(.won, .lost)") == "walked | +4 | +6"
+}
+
 test "the game goes on when storage is damaged and full" {
   set_time_limit(120s)
   tab = open_blank_tab()
