@@ -27,6 +27,11 @@ pub fn Diary.record(edit self, fair: Fair) {
   claim @best == old @best or (fair.is_over() and @best == fair.purse())
   claim if fair.is_over() { @best >= fair.purse() }
 
+  // A copy of a fair that has fallen behind never takes back a saved step.
+  claim if fair.steps.is_prefix_of(old @steps_of(fair.number)) {
+    @steps_of(fair.number) == old @steps_of(fair.number)
+  }
+
   // The fair is saved as it stands, as the latest, in place of any older copy.
   claim @latest_number() == fair.number and @steps_of(fair.number) == fair.steps
   claim @fairs.count(saved => saved.number == fair.number) == 1

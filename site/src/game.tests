@@ -1,4 +1,6 @@
+import json
 import test_tabs { css, open_blank_tab, open_tab }
+import ./fair { steps_to_the_end }
 import ./playing { deal, leave_verdict, open_fair, open_fair_one, play_fair, text_of }
 
 with test_tabs
@@ -54,6 +56,35 @@ test "a tab that slept through three rounds doesn't wipe them with its next move
   tab.click("Draw a card")
   tab.reload()
   expect text_of(tab, ".lineup :is(.won, .lost)") == "walked | +4 | +6"
+}
+
+fn diary_after(number: FairNumber, steps: [Step]) -> Text {
+  var played = Fair(number), diary = Diary()
+  for step in steps { played.play(step) }
+  diary.record(played)
+  json.encode(diary)
+}
+
+test "a move that's chosen from an out-of-date screen only brings the screen up to date" (
+  seed: Int,
+  heard: u8,
+  missed: u8,
+  choice: u8,
+) {
+  set_time_limit(300s)
+  steps = steps_to_the_end(1, seed)
+  shown = Int(heard) % steps.size
+  latest = diary_after(1, steps[..shown + 1 + Int(missed) % (steps.size - shown)])
+  tab = open_fair_one()
+  tab.store(:local, "diary", diary_after(1, steps[..shown]))
+  tab.store(:local, "diary", latest, is_heard: false)
+
+  keys = ["d", "p", "left", "right", "b", "n"]
+  tab.press(keys[Int(choice) % keys.size])
+  expect tab.stored(:local, "diary") == latest
+  caught_up = tab.screen()
+  tab.reload()
+  expect tab.screen() == caught_up
 }
 
 test "the game goes on when storage is damaged and full" {
