@@ -27,13 +27,15 @@ pub fn Diary.record(edit self, fair: Fair) {
   claim @best == old @best or (fair.is_over() and @best == fair.purse())
   claim if fair.is_over() { @best >= fair.purse() }
 
-  // A copy of a fair that has fallen behind never takes back a saved step.
+  // A copy that has fallen behind never takes back a saved step. Any other is saved as it stands.
   claim if fair.steps.is_prefix_of(old @steps_of(fair.number)) {
     @steps_of(fair.number) == old @steps_of(fair.number)
+  } else {
+    @steps_of(fair.number) == fair.steps
   }
 
-  // The fair is saved as it stands, as the latest, in place of any older copy.
-  claim @latest_number() == fair.number and @steps_of(fair.number) == fair.steps
+  // The fair is there once, as the latest.
+  claim @latest_number() == fair.number
   claim @fairs.count(saved => saved.number == fair.number) == 1
 
   // The others stay as they were, except that the oldest makes way when there's no room.
@@ -42,8 +44,10 @@ pub fn Diary.record(edit self, fair: Fair) {
     @fairs[..@fairs.size - 1] == if others.size < 20 { others } else { others[1..] }
   }
 
+  known = @steps_of(fair.number)
+  is_behind = known.size > fair.steps.size and known[..fair.steps.size] == fair.steps
   @fairs.retain(saved => saved.number != fair.number)
-  @fairs.push(SavedFair { number: fair.number, steps: fair.steps })
+  @fairs.push(SavedFair { number: fair.number, steps: if is_behind { known } else { fair.steps } })
   if @fairs.size > fairs_kept { _ = @fairs.remove(0) }
   if fair.is_over() { @best = max(@best, fair.purse()) }
 }

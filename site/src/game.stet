@@ -35,10 +35,12 @@ task show_number {
 }
 
 pub fn play(step: Step) {
-  // A step that's allowed is always taken, and the diary is always written.
-  claim Fair.allows(step: step) returned false or (Fair.play(step: step) called and save called)
+  // A step that's allowed is taken and saved, unless it was chosen from an out-of-date screen.
+  claim take_missed_steps returned true
+    or Fair.allows(step: step) returned false
+    or (Fair.play(step: step) called and save called)
 
-  if not @current.allows(step) { return }
+  if take_missed_steps() or not @current.allows(step) { return }
   @current.play(step)
   save(@current)
   if step is :move(move) { sound.play(tune_for(move, @current.round)) }
@@ -68,11 +70,20 @@ fn save(played: Fair) { @saved.change(it => it.record(played)) }
 // The diary may have lost this fair, or have an older copy, so the fair is never rebuilt from it.
 fn follow_other_tab() { @current.catch_up(@saved.value.steps_of(@number)) }
 
+// A tab that's been asleep may not have heard of another's saves. Returns whether it was behind.
+fn take_missed_steps() -> Bool {
+  shown = @current.steps.size
+  @saved.read_again()
+  follow_other_tab()
+  @current.steps.size > shown
+}
+
 fn linked_number() -> FairNumber? { FairNumber.of(try router.query("fair")?.to_int()) }
 
 fn random_number() -> FairNumber { 1 + Random.below(fair_count) }
 
 fn unplayed_number() -> FairNumber {
+  @saved.read_again()
   loop {
     candidate = random_number()
     if candidate != @number and @saved.value.steps_of(candidate).is_empty() { return candidate }

@@ -1,4 +1,5 @@
 import json
+import random
 import test_tabs { css, open_blank_tab, open_tab }
 import ./fair { steps_to_the_end }
 import ./playing { deal, leave_verdict, open_fair, open_fair_one, play_fair, text_of }
@@ -49,6 +50,7 @@ test "a round isn't taken back when the diary is erased, damaged, or overwritten
 }
 
 test "a tab that slept through three rounds doesn't wipe them with its next move" {
+  set_time_limit(120s)
   (tab, other) = (open_fair_one(), open_fair_one(browser: "other"))
   deal(tab, "L")
   play_fair(other, ["LLLLRRRL", "L", "L"])
@@ -65,22 +67,19 @@ fn diary_after(number: FairNumber, steps: [Step]) -> Text {
   json.encode(diary)
 }
 
-test "a move that's chosen from an out-of-date screen only brings the screen up to date" (
-  seed: Int,
-  heard: u8,
-  missed: u8,
-  choice: u8,
-) {
-  set_time_limit(300s)
+test "a move that's chosen from an out-of-date screen only brings the screen up to date" {
+  set_time_limit(120s)
+  seed = each(0..18)
+  var rng = random.new(seed)
   steps = steps_to_the_end(1, seed)
-  shown = Int(heard) % steps.size
-  latest = diary_after(1, steps[..shown + 1 + Int(missed) % (steps.size - shown)])
+  shown = rng.below(steps.size)
+  latest = diary_after(1, steps[..rng.between(shown + 1, steps.size)])
   tab = open_fair_one()
   tab.store(:local, "diary", diary_after(1, steps[..shown]))
   tab.store(:local, "diary", latest, is_heard: false)
 
   keys = ["d", "p", "left", "right", "b", "n"]
-  tab.press(keys[Int(choice) % keys.size])
+  tab.press(keys[seed % keys.size])
   expect tab.stored(:local, "diary") == latest
   caught_up = tab.screen()
   tab.reload()
@@ -95,6 +94,19 @@ test "the game goes on when storage is damaged and full" {
   tab.visit("/?fair=1")
   deal(tab, "LL")
   expect text_of(tab, ".pot text") == "6"
+}
+
+test "a best score that storage had no room for is saved once there's room" {
+  set_time_limit(120s)
+  tab = open_fair_one()
+  deal(tab, "L")
+  tab.set_storage_full(true)
+  play_fair(tab, ["", "L", "L", "L", "L"])
+  tab.click("Play another fair")
+  tab.set_storage_full(false)
+  tab.click("Draw a card")
+  tab.reload()
+  expect text_of(tab, ".best") == "Your best: 38 coins"
 }
 
 test "the best score outlasts its fair" {
@@ -132,6 +144,13 @@ test "a new fair doesn't wipe one that was left unfinished, even if its number c
   tab.click("New fair")
   expect tab.address() == "/?fair={random_numbers[1]}"
   expect text_of(open_fair(random_numbers[0]), ".pot text") == "6"
+}
+
+test "a new fair isn't one that was played while the tab slept" {
+  tab = open_fair_one()
+  tab.store(:local, "diary", diary_after(random_numbers[0], [:move(:draw)]), is_heard: false)
+  tab.click("New fair")
+  expect tab.address() == "/?fair={random_numbers[1]}"
 }
 
 test "a friend's link deals the same fair from its start" {
