@@ -129,6 +129,16 @@ test "leaving a fair that's under way asks first" {
   expect text_of(tab, ".pot text") == "0" and tab.address() != "/?fair=1"
 }
 
+test "pressing New fair twenty times doesn't lose a fair that has moves" {
+  set_time_limit(120s)
+  tab = open_fair_one()
+  deal(tab, "LL")
+  tab.visit("/?fair=2")
+  for _ in 0..20 { tab.click("New fair") }
+  tab.visit("/?fair=1")
+  expect text_of(tab, ".pot text") == "6"
+}
+
 // A test's page always draws these numbers first.
 const random_numbers = [601_809, 546_366]
 
