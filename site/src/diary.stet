@@ -44,6 +44,13 @@ pub fn Diary.record(edit self, fair: Fair) {
     @fairs[..@fairs.size - 1] == if others.size < 20 { others } else { others[1..] }
   }
 
+  // Nobody loses their moves in a fair while fewer than twenty fairs with moves are kept.
+  claim if @fairs.count(saved => not saved.steps.is_empty()) < 20 {
+    every saved in old @fairs {
+      saved.steps.is_empty() or saved.number == fair.number or @fairs.has(saved)
+    }
+  }
+
   known = @steps_of(fair.number)
   is_behind = known.size > fair.steps.size and known[..fair.steps.size] == fair.steps
   @fairs.retain(saved => saved.number != fair.number)
