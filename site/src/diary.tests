@@ -25,8 +25,15 @@ test "a whole fair resumes from each step, and sets the best score only at its e
   expect json.decode<Diary>(json.encode(diary)).best == played.purse()
 }
 
-test "only the latest twenty fairs are kept" {
+test "the latest twenty fairs with moves are kept, and an untouched one only if it's the latest" {
   var diary = Diary()
-  for number in 1..=21 { diary.record(Fair(number)) }
+  for number in 1..=21 {
+    var played = Fair(number)
+    played.play(:move(:draw))
+    diary.record(played)
+  }
+
   expect diary.fairs.size == 20 and diary.fairs[0].number == 2 and diary.latest_number() == 21
+  for number in 22..=50 { diary.record(Fair(number)) }
+  expect diary.fairs.size == 21 and diary.fairs[0].number == 2 and diary.latest_number() == 50
 }

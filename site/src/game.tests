@@ -37,7 +37,11 @@ test "a round isn't dealt again when another tab pushes its fair out of the diar
   set_time_limit(120s)
   (tab, other) = (open_fair_one(), open_tab("/?fair=2"))
   deal(tab, "LL")
-  for _ in 0..20 { other.click("New fair") }
+  for _ in 0..20 {
+    for button in ["Draw a card", "New fair", "Leave"] { other.click(button) }
+  }
+
+  expect text_of(open_fair_one(), ".pot text") == "0"
   expect text_of(tab, ".pot text") == "6"
 }
 
