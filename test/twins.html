@@ -2,31 +2,14 @@
 <title>Twins</title>
 <body>
 <script type="module">
-// twins.py serves this beside the built site. It plays each pair of twins, and posts what went wrong.
+import { openFair, report } from "./playing.js";
+
 const donkeys = ["clover", "biscuit", "plato", "nettle", "duchess"];
 
-const nextFrame = () => new Promise(requestAnimationFrame);
-
-// Returns the whole document after each move, with the fair's number left out.
+// Returns the whole document after each move.
 async function play(number, { donkey, sides }) {
   localStorage.clear();
-  localStorage.setItem("sound", "false");
-  const frame = document.createElement("iframe");
-  frame.src = `/?fair=${number}`;
-  document.body.append(frame);
-
-  const page = () => frame.contentDocument?.querySelector(".page");
-  const markup = () =>
-    frame.contentDocument.documentElement.outerHTML.replace(`Fair no. ${number}`, "");
-
-  // Every move changes the page, so a key that does nothing ends in twins.py's time limit.
-  async function press(key) {
-    const before = markup();
-    page().dispatchEvent(new frame.contentWindow.KeyboardEvent("keydown", { key, bubbles: true }));
-    do await nextFrame(); while (markup() === before);
-  }
-
-  do await nextFrame(); while (!page());
+  const { markup, press, close } = await openFair(number);
   for (const _ of donkeys.slice(0, donkeys.indexOf(donkey))) {
     for (const key of ["d", "ArrowLeft", "b", "n"]) await press(key);
   }
@@ -38,7 +21,7 @@ async function play(number, { donkey, sides }) {
     seen.push(markup());
   }
 
-  frame.remove();
+  close();
   return seen;
 }
 
@@ -56,12 +39,7 @@ async function compare(twins) {
   });
 }
 
-let problem = "";
-try {
-  for (const twins of await (await fetch("/twins.json")).json()) await compare(twins);
-} catch (error) {
-  problem = String(error);
-}
-
-await fetch("/verdict", { method: "POST", body: problem });
+report(async () => {
+  for (const twins of await (await fetch("/site/src/twins.json")).json()) await compare(twins);
+});
 </script>

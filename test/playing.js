@@ -1,0 +1,31 @@
+// Helpers for the pages that chromium.py serves.
+export const nextFrame = () => new Promise(requestAnimationFrame);
+
+export async function openFair(number) {
+  localStorage.setItem("sound", "false");
+  const frame = document.createElement("iframe");
+  frame.src = `/?fair=${number}`;
+  document.body.append(frame);
+
+  const page = () => frame.contentDocument?.querySelector(".page");
+
+  // The whole document, with the fair's number left out.
+  const markup = () =>
+    frame.contentDocument.documentElement.outerHTML.replace(`Fair no. ${number}`, "");
+
+  // Every move changes the page, so a key that does nothing ends in chromium.py's time limit.
+  async function press(key) {
+    const before = markup();
+    page().dispatchEvent(new frame.contentWindow.KeyboardEvent("keydown", { key, bubbles: true }));
+    do await nextFrame(); while (markup() === before);
+  }
+
+  do await nextFrame(); while (!page());
+  return { markup, press, close: () => frame.remove() };
+}
+
+// Posts what went wrong, or nothing if all went well.
+export async function report(check) {
+  const problem = await check().then(() => "", String);
+  await fetch("/verdict", { method: "POST", body: problem });
+}
