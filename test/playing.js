@@ -1,5 +1,5 @@
 // Helpers for the pages that chromium.py serves.
-export const nextFrame = () => new Promise(requestAnimationFrame);
+const nextFrame = () => new Promise(requestAnimationFrame);
 
 export async function openFair(number) {
   localStorage.setItem("sound", "false");
