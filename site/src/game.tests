@@ -113,6 +113,14 @@ test "a best score that storage had no room for is saved once there's room" {
   expect text_of(tab, ".best") == "Your best: 38 coins"
 }
 
+test "only the sound setting is kept where a crash could undo it" {
+  set_time_limit(120s)
+  tab = open_fair_one()
+  play_fair(tab, ["L", "L", "L", "L", "L"])
+  tab.click("Play another fair")
+  expect tab.stored_keys(:local) == ["sound"] and tab.stored_keys(:session).is_empty()
+}
+
 test "the best score outlasts its fair" {
   tab = open_fair_one()
   expect tab.count(css(".best")) == 0
