@@ -6,9 +6,17 @@ import { openFair, report } from "./playing.js";
 
 const donkeys = ["clover", "biscuit", "plato", "nettle", "duchess"];
 
+// The diary has a copy in IndexedDB, which would bring back the other twin's best score.
+async function eraseStorage() {
+  localStorage.clear();
+  for (const { name } of await indexedDB.databases()) {
+    await new Promise(done => (indexedDB.deleteDatabase(name).onsuccess = done));
+  }
+}
+
 // Returns the whole document after each move.
 async function play(number, { donkey, sides }) {
-  localStorage.clear();
+  await eraseStorage();
   const { markup, press, close } = await openFair(number);
   for (const _ of donkeys.slice(0, donkeys.indexOf(donkey))) {
     for (const key of ["d", "ArrowLeft", "b", "n"]) await press(key);

@@ -9,7 +9,12 @@ import ./tunes { tune_for }
 
 pub type Sheet = help | results
 
-live saved = storage.slot("diary", Diary(), on.outside_change: follow_other_tab())
+// Earlier versions of the page kept the diary here. It's carried over by the first save.
+live earlier = storage.slot("diary", Diary())
+
+// This is the only area that outlasts a browser's crash.
+live saved =
+  storage.slot("diary", @earlier.value, area: :unsent, on.outside_change: follow_other_tab())
 
 pub var current = opening_fair()
 pub var sheet: Sheet? = none

@@ -1,6 +1,6 @@
 import json
 import random
-import test_tabs { css, open_blank_tab, open_tab }
+import test_tabs { css, open_tab }
 import ./fair { steps_to_the_end }
 import ./playing { deal, leave_verdict, open_fair, open_fair_one, play_fair, text_of }
 
@@ -49,7 +49,7 @@ test "a round isn't taken back when the diary is erased, damaged, or overwritten
   diary: Str? = each(none, "hee-haw", `{"fairs":[{"number":1,"steps":[{"move":"draw"}]}],"best":0}`)
   tab = open_fair_one()
   deal(tab, "LL")
-  tab.store(:local, "diary", diary)
+  tab.store(:unsent, "diary", diary)
   expect text_of(tab, ".pot text") == "6"
 }
 
@@ -58,7 +58,7 @@ test "a tab that slept through three rounds doesn't wipe them with its next move
   (tab, other) = (open_fair_one(), open_fair_one(browser: "other"))
   deal(tab, "L")
   play_fair(other, ["LLLLRRRL", "L", "L"])
-  tab.store(:local, "diary", other.stored(:local, "diary"), is_heard: false)
+  tab.store(:unsent, "diary", other.stored(:unsent, "diary"), is_heard: false)
   tab.click("Draw a card")
   tab.reload()
   expect text_of(tab, ".lineup :is(.won, .lost)") == "walked | +4 | +6"
@@ -79,12 +79,12 @@ test "a move that's chosen from an out-of-date screen only brings the screen up 
   shown = rng.below(steps.size)
   latest = diary_after(1, steps[..rng.between(shown + 1, steps.size)])
   tab = open_fair_one()
-  tab.store(:local, "diary", diary_after(1, steps[..shown]))
-  tab.store(:local, "diary", latest, is_heard: false)
+  tab.store(:unsent, "diary", diary_after(1, steps[..shown]))
+  tab.store(:unsent, "diary", latest, is_heard: false)
 
   keys = ["d", "p", "left", "right", "b", "n"]
   tab.press(keys[seed % keys.size])
-  expect tab.stored(:local, "diary") == latest
+  expect tab.stored(:unsent, "diary") == latest
   caught_up = tab.screen()
   tab.reload()
   expect tab.screen() == caught_up
@@ -92,10 +92,11 @@ test "a move that's chosen from an out-of-date screen only brings the screen up 
 
 test "the game goes on when storage is damaged and full" {
   set_time_limit(120s)
-  tab = open_blank_tab()
+  tab = open_tab("/?fair=1")
   tab.store(:local, "diary", "hee-haw")
+  tab.store(:unsent, "diary", "hee-haw")
   tab.set_storage_full(true)
-  tab.visit("/?fair=1")
+  tab.reload()
   deal(tab, "LL")
   expect text_of(tab, ".pot text") == "6"
 }
@@ -119,6 +120,16 @@ test "only the sound setting is kept where a crash could undo it" {
   play_fair(tab, ["L", "L", "L", "L", "L"])
   tab.click("Play another fair")
   expect tab.stored_keys(:local) == ["sound"] and tab.stored_keys(:session).is_empty()
+}
+
+test "a diary from an earlier version of the page is carried over, just once" {
+  tab = open_fair_one()
+  tab.store(:local, "diary", `{"fairs":[{"number":2,"steps":[{"move":"draw"}]}],"best":70}`)
+  tab.visit("/")
+  tab.click("Add left")
+  tab.reload()
+  expect tab.address() == "/?fair=2" and text_of(tab, ".pot text") == "2"
+  expect text_of(tab, ".best") == "Your best: 70 coins"
 }
 
 test "the best score outlasts its fair" {
@@ -170,7 +181,7 @@ test "a new fair doesn't wipe one that was left unfinished, even if its number c
 
 test "a new fair isn't one that was played while the tab slept" {
   tab = open_fair_one()
-  tab.store(:local, "diary", diary_after(random_numbers[0], [:move(:draw)]), is_heard: false)
+  tab.store(:unsent, "diary", diary_after(random_numbers[0], [:move(:draw)]), is_heard: false)
   tab.click("New fair")
   expect tab.address() == "/?fair={random_numbers[1]}"
 }
