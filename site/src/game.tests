@@ -197,6 +197,16 @@ test "a friend's link deals the same fair from its start" {
   expect text_of(friend, ".face p") == "1 carrot"
 }
 
+test "the link that's copied after Back is for the fair on the screen" {
+  tab = open_fair_one()
+  tab.visit("/?fair=1#again")
+  tab.click("New fair")
+  tab.back()
+  tab.click("Challenge a friend")
+  expect text_of(tab, "footer span") == "Fair no. {random_numbers[0]}"
+  expect tab.copied()?.ends_with("/?fair={random_numbers[0]}") == true
+}
+
 test "the game plays with sound at first, which stays off once it's been turned off" {
   set_time_limit(120s)
   tab = open_tab("/?fair=1")
