@@ -207,6 +207,31 @@ test "the link that's copied after Back is for the fair on the screen" {
   expect tab.copied()?.ends_with("/?fair={random_numbers[0]}") == true
 }
 
+test "the address names the fair on the screen, however the player moves through the history" {
+  set_time_limit(120s)
+  var rng = random.new(each(0..4)), behind = 0, ahead = 0
+  tab = open_fair_one()
+  for turn in 0..12 {
+    match rng.below(4) {
+      0 => tab.click("New fair")
+      1 if behind > 0 => {
+        tab.back()
+        (behind, ahead) = (behind - 1, ahead + 1)
+      }
+      2 if ahead > 0 => {
+        tab.forward()
+        (behind, ahead) = (behind + 1, ahead - 1)
+      }
+      else => {
+        tab.visit("{tab.address().cut('#').0}#{turn}")
+        (behind, ahead) = (behind + 1, 0)
+      }
+    }
+
+    expect tab.address().cut('#').0 == text_of(tab, "footer span").replace("Fair no. ", "/?fair=")
+  }
+}
+
 test "the game plays with sound at first, which stays off once it's been turned off" {
   set_time_limit(120s)
   tab = open_tab("/?fair=1")
