@@ -34,7 +34,7 @@ tested claim if @sheet == :results { @current.is_over() }
 
 // The address always names the fair, so that it can be reloaded or sent to a friend.
 task show_number {
-  restart on @number
+  restart on @number, linked_number()
 
   router.replace("?fair={@number}")
 }
