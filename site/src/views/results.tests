@@ -39,3 +39,11 @@ test "a timid fair loses to Buridan, and another starts afresh" {
   expect tab.count(css("dialog")) == 0 and text_of(tab, ".purse strong") == "0"
   expect text_of(tab, ".stage h2") == "Clover has all day"
 }
+
+test "Buridan's scores aren't cut off on a phone" {
+  set_time_limit(120s)
+  tab = open_fair_one()
+  tab.resize(360, 700)
+  play_fair(tab, winning_sides)
+  expect tab.bounding_box(css("table")).width <= tab.bounding_box(css(".results")).width
+}
