@@ -1,5 +1,5 @@
-import test_tabs { css, open_tab }
-import ./playing { deal, leave_verdict, open_fair_one, text_of }
+import test_tabs { BrowserTab, css, open_tab, wait }
+import ./playing { deal, leave_verdict, open_fair_one, play_fair, text_of, winning_sides }
 
 with test_tabs
 
@@ -104,6 +104,34 @@ test "a phone fits the page, and shows each food's range beside the cards" {
   deal(tab, "LRLL")
   expect text_of(tab, ".crib span") == "−2 to +3 | −1 | −2 to +2"
   expect not tab.overflows_horizontally(css("html"))
+}
+
+fn expect_text_within(tab: BrowserTab, frame: Str) {
+  wait(1s)
+  outer = tab.bounding_box(css(frame))
+  for box in tab.bounding_boxes(css("{frame} :is(h2, h3, p, li, td, button)")) {
+    expect outer.x <= box.x and box.x + box.width <= outer.x + outer.width
+  }
+}
+
+test "on the narrowest phone, no screen's text or buttons run past its edge" {
+  set_time_limit(300s)
+  tab = open_fair_one()
+  tab.resize(320, 568)
+  deal(tab, winning_sides[0])
+  expect_text_within(tab, ".stage")
+  expect_text_within(tab, "aside")
+  for button in ["How to play", "New fair"] {
+    tab.click(button)
+    expect_text_within(tab, "dialog")
+    tab.press("escape")
+  }
+
+  tab.click("Bank the pot")
+  expect_text_within(tab, ".stage")
+  leave_verdict(tab)
+  play_fair(tab, winning_sides[1..])
+  expect_text_within(tab, ".results")
 }
 
 test "random clicks, keys and reloads never break the page" {
