@@ -1,6 +1,8 @@
 import ./donkeys { Donkey }
 import ./fair { FairNumber, deal_round }
 
+pub fn first_pot(number: FairNumber) -> Int { play(deal_round(number, :clover)).pot }
+
 test "he plays fair 1 as a separate model of him did" {
   rounds = Donkey.all.map(donkey => play(deal_round(1, donkey)))
   expect rounds.map(round => round.pot) == [28, 72, 0, 140, 0]

@@ -1,4 +1,5 @@
 import test_tabs { css }
+import ../buridan { first_pot }
 import ../playing { deal, leave_verdict, open_fair_one, play_fair, text_of, winning_sides }
 
 with test_tabs
@@ -17,6 +18,17 @@ test "Buridan's round is told only once the player's is over" {
   deal(tab, "L")
   tab.click("Bank the pot")
   expect text_of(tab, ".standing") == "You 6 · Buridan 100"
+}
+
+test "Buridan plays a new fair's own cards" {
+  tab = open_fair_one()
+  deal(tab, "L")
+  for button in ["Bank the pot", "New fair", "Leave"] { tab.click(button) }
+  deal(tab, "L")
+  tab.click("Bank the pot")
+  his = first_pot(601_809)
+  expect tab.address() == "/?fair=601809" and his != first_pot(1)
+  expect text_of(tab, ".standing") == "You 2 · Buridan {his}"
 }
 
 test "a bold fair beats Buridan, and the results list each round" {
