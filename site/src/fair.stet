@@ -35,9 +35,14 @@ pub type Fair {
   // The round has its own donkey's patience and stake, and the deal that the number fixes.
   claim is_with(@round, @donkey)
   claim @round.has_same_deal(deal_round(@number, @donkey))
-  // Each earlier donkey has had one round, which was played to its end.
+  // Each earlier donkey has had its own round, which was played to its end.
   claim @earlier_rounds.size == Int(@donkey)
   claim every round in @earlier_rounds { round.is_over() }
+  claim every donkey: Donkey {
+    if @earlier_rounds.get(Int(donkey)) is some(round) {
+      round.has_same_deal(deal_round(@number, donkey))
+    }
+  }
   claim if @steps.is_empty() { @donkey == :clover and @round.is_untouched() }
   // A round that's under way is never dealt again or left.
   claim every method { @continues(old self) }
@@ -71,6 +76,7 @@ pub fn Fair.is_over(self) -> Bool {
 
 pub fn Fair.is_under_way(self) -> Bool {
   claim result or @is_over() or (@donkey == :clover and @round.is_untouched())
+  claim if @is_over() or @steps.is_empty() { not result }
 
   not @steps.is_empty() and not @is_over()
 }
@@ -78,6 +84,7 @@ pub fn Fair.is_under_way(self) -> Bool {
 // This is none until the donkey's round is over.
 pub fn Fair.finished_round(self, donkey: Donkey) -> Round? {
   claim if result is some(round) { round.is_over() }
+  claim if result is some(round) { round.has_same_deal(deal_round(@number, donkey)) }
   claim (result is not none)
     == (Int(donkey) < Int(@donkey) or (donkey == @donkey and @round.is_over()))
 
@@ -134,8 +141,19 @@ pub fn Fair.play(edit self, step: Step) {
 // Takes the rest of a longer record's steps. One that's shorter, or went another way, is ignored.
 pub fn Fair.catch_up(edit self, steps: [Step]) {
   claim if not (old @steps).is_prefix_of(steps) { identical(self, old self) }
+  claim (old @steps).is_prefix_of(@steps)
+
+  // A fair that's behind doesn't stay where it is, unless the record's next step breaks the rules.
+  claim if (old @steps).is_prefix_of(steps) and steps.get(old @steps.size) is some(next) {
+    if (old self).allows(next) { @steps.get(old @steps.size) == next }
+  }
 
   taken = @steps.size
   if steps.size < taken or steps[..taken] != @steps { return }
-  for step in steps[taken..] { @play(step) }
+  for done, step in steps[taken..] {
+    invariant if done == 0 { identical(self, old self) }
+    invariant if done > 0 and (old self).allows(steps[taken]) { @steps.get(taken) == steps[taken] }
+
+    @play(step)
+  }
 }
