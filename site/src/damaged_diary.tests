@@ -1,5 +1,8 @@
 // What the page makes of a diary that it can't wholly read.
+import json
 import test_tabs { BrowserTab, TabStorageArea, css }
+import ./diary { draw_diary }
+import ./fair { Fair }
 import ./playing { deal, open_fair, text_of }
 
 with test_tabs
@@ -80,4 +83,18 @@ test "an earlier version's diary stands in for one that's no diary at all" {
   tab.store(:unsent, "diary", "hee-haw")
   tab.reload()
   expect pot_and_best(tab) == "6 | Your best: 70 coins" and tab.is_visible(warning)
+}
+
+test "whatever is damaged, the next save has all the rest, and the page warns only of a loss" {
+  set_time_limit(120s)
+  seed = each(0..20)
+  drawn = draw_diary(seed)
+  tab = open_with(drawn.text, area: if seed % 2 == 0 { :unsent } else { :local })
+  expect tab.is_visible(warning) == drawn.is_damaged
+
+  tab.click("Draw a card")
+  var played = Fair(1), expected = drawn.readable
+  played.play(:move(:draw))
+  expected.record(played)
+  expect tab.stored(:unsent, "diary") == json.encode(expected)
 }

@@ -1,3 +1,4 @@
+import random { Rng }
 import ./fair { steps_to_the_end }
 
 test "a fair resumes just as it was left" (number: FairNumber, steps: List<Step>) {
@@ -36,4 +37,58 @@ test "the latest twenty fairs with moves are kept, and an untouched one only if 
   expect diary.fairs.size == 20 and diary.fairs[0].number == 2 and diary.latest_number() == 21
   for number in 22..=50 { diary.record(Fair(number)) }
   expect diary.fairs.size == 21 and diary.fairs[0].number == 2 and diary.latest_number() == 50
+}
+
+// A diary's text, and the diary that its undamaged parts make up.
+pub data DrawnDiary { text: Text, readable: Diary, is_damaged: Bool }
+
+// Any JSON that's wrong for a best score, a fair's number, a fair or a step.
+fn draw_junk(edit rng: Rng) -> Text {
+  junk: List<Text> = [
+    "null", "true", "0.5", "1e999", "99999999999999999999", `"lots"`, `"\ud800"`, "[7]", `{}`,
+    `{"move":"dance"}`, `{"number":7,"number":8,"steps":[]}`, "[".repeat(300) + "]".repeat(300),
+  ]
+  junk[rng.below(junk.size)]
+}
+
+fn draw_damaged_entry(edit rng: Rng, saved: SavedFair) -> Text {
+  junk = draw_junk(edit rng)
+  var number = "{saved.number}", steps = saved.steps.map(step => json.encode(step))
+  match rng.below(5) {
+    0 => return junk
+    1 => return "\{\"number\":{number},\"steps\":{junk}}"
+    2 => number = junk
+    3 => number = if rng.below(2) == 0 { "0" } else { "1000000" }
+    else => steps.insert(rng.below(steps.size + 1), junk)
+  }
+
+  "\{\"number\":{number},\"steps\":[{steps.join(",")}]}"
+}
+
+// It has up to six fairs, and never fair 1. Any part may be damaged, or none.
+pub fn draw_diary(seed: Int) -> DrawnDiary {
+  var rng = random.new(seed), readable = Diary(), entries = List<Text>(), is_damaged = false
+  for index in 0..rng.below(7) {
+    number = 10 * rng.between(1, 9999) + index
+    saved = SavedFair { number, steps: steps_to_the_end(number, seed)[..rng.between(1, 14)] }
+    if rng.below(3) == 0 {
+      entries.push(draw_damaged_entry(edit rng, saved))
+      is_damaged = true
+    } else {
+      entries.push(json.encode(saved))
+      readable.fairs.push(saved)
+    }
+  }
+
+  var fairs = "[{entries.join(",")}]"
+  if rng.below(6) == 0 {
+    // A null has always been read as an empty list.
+    fairs = draw_junk(edit rng).replace("null", "false")
+    (readable.fairs, is_damaged) = ([], true)
+  }
+
+  readable.best = rng.between(1, 2000)
+  var best = "{readable.best}"
+  if rng.below(4) == 0 { (best, readable.best, is_damaged) = (draw_junk(edit rng), 0, true) }
+  DrawnDiary { text: "\{\"fairs\":{fairs},\"best\":{best}}", readable, is_damaged }
 }
