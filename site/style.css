@@ -42,6 +42,11 @@ button.chalk:hover { background: #fff2 }
   background: radial-gradient(circle at 35% 30%, #ffeaa6, var(--gold) 60%);
 }
 
+/* Without the notebook at the side, a warning at the bottom would cover the controls. */
+@media (width < 62rem) {
+  .toasts:has([data-kind="warning"]) { --toasts-inset: 0.5rem 1rem auto auto }
+}
+
 @media (prefers-reduced-motion: reduce) {
   *, ::before, ::after { animation: none !important; transition: none !important }
 }

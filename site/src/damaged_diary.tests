@@ -1,9 +1,9 @@
 // What the page makes of a diary that it can't wholly read.
 import json
-import test_tabs { BrowserTab, TabStorageArea, css }
+import test_tabs { BrowserTab, TabStorageArea, css, wait }
 import ./diary { draw_diary }
 import ./fair { Fair }
-import ./playing { deal, open_fair, text_of }
+import ./playing { controls, deal, open_fair, text_of }
 
 with test_tabs
 
@@ -61,11 +61,29 @@ test "a list of fairs that can't be read doesn't cost the best score" {
 }
 
 test "text that's no diary at all starts afresh, with a warning until the next save" {
+  set_time_limit(120s)
   tab = open_with(each("hee-haw", "", "null"), area: each(:unsent, :local))
   expect pot_and_best(tab) == "0" and tab.is_visible(warning)
   deal(tab, "L")
   tab.reload()
   expect pot_and_best(tab) == "2" and not tab.is_visible(warning)
+}
+
+test "the warning covers no control, leaves the keys working, and goes by itself" {
+  set_time_limit(120s)
+  tab = open_with("hee-haw")
+  tab.set_frame_rate(4)
+  wait(1s)
+  for (width, height) in [(320, 568), (390, 664), (800, 600), (1000, 600), (1366, 768)] {
+    tab.resize(width, height)
+    notice = tab.bounding_box(css(".toast"))
+    expect not tab.bounding_boxes(css(controls)).any(box => box.overlaps(notice))
+  }
+
+  tab.press("d")
+  expect text_of(tab, ".face p") == "1 carrot" and tab.is_visible(warning)
+  wait(10s)
+  expect not tab.is_visible(warning)
 }
 
 test "there's no warning without a diary" {

@@ -20,6 +20,32 @@ pub fn Diary.new() -> Diary {
   Diary {}
 }
 
+// Whether a saved text can be read with nothing left out.
+pub fn is_intact(text: Str) -> Bool { json.try_decode<Diary>(text) is not none }
+
+// Keeps each fair that can be read, and the best score if it can. It's none unless the text is a
+// JSON object.
+pub fn Diary.salvage(text: Str) -> Diary? {
+  // A diary with nothing wrong is read just as it was saved.
+  claim if is_intact(text) { result == json.try_decode<Diary>(text) }
+
+  if json.try_decode<Diary>(text) is some(whole) { return whole }
+
+  // Otherwise one entry that repeats a name, or is nested too deep, would fail the whole text.
+  lenient = json.Options { allow_duplicates: true, keep_deeper_raw: true }
+  parts = json.parse_with(text, lenient) catch _ { return none }
+  if parts.root().as_object() is none { return none }
+  entries = parts.at("fairs").as_list() else json.no_items
+  Diary {
+    fairs: entries.filter_map(entry => readable<SavedFair>(entry)),
+    best: readable<Int>(parts.at("best")) else 0,
+  }
+}
+
+fn readable<T: Json + Owned>(part: json.Node) -> T? {
+  part.decode<T>() catch _ { return none }
+}
+
 pub fn Diary.latest_number(self) -> FairNumber? { @fairs.last()?.number }
 
 pub fn Diary.record(edit self, fair: Fair) {

@@ -89,6 +89,17 @@ pub fn draw_diary(seed: Int) -> DrawnDiary {
 
   readable.best = rng.between(1, 2000)
   var best = "{readable.best}"
-  if rng.below(4) == 0 { (best, readable.best, is_damaged) = (draw_junk(edit rng), 0, true) }
+  if rng.below(4) == 0 {
+    (best, readable.best, is_damaged) = (draw_junk(edit rng), 0, true)
+  }
+
   DrawnDiary { text: "\{\"fairs\":{fairs},\"best\":{best}}", readable, is_damaged }
 }
+
+test "just the undamaged parts of a diary are read" (seed: Int) {
+  drawn = draw_diary(seed)
+  expect Diary.salvage(drawn.text) == drawn.readable
+  expect is_intact(drawn.text) == not drawn.is_damaged
+}
+
+expect Diary.salvage(each("", "hee-haw", "null", "70", "[]", `{"best":70,"fairs":[`)) is none

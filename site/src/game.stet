@@ -1,20 +1,28 @@
 // The fair that's being played.
 import router
 import storage
+import widgets/toasts
 import ./buridan { Scorecard }
-import ./diary { Diary }
+import ./diary { Diary, is_intact }
 import ./fair { Fair, FairNumber, Step, fair_count }
 import ./sound
 import ./tunes { tune_for }
 
 pub type Sheet = help | results
 
+const diary_key = "diary"
+
 // Earlier versions of the page kept the diary here. It's carried over by the first save.
-live earlier = storage.slot("diary", Diary())
+live earlier = storage.slot(diary_key, Diary(), from_text: Diary.salvage)
 
 // This is the only area that outlasts a browser's crash.
-live saved =
-  storage.slot("diary", @earlier.value, area: :unsent, on.outside_change: follow_other_tab())
+live saved = storage.slot(
+  diary_key,
+  @earlier.value,
+  from_text: Diary.salvage,
+  area: :unsent,
+  on.outside_change: follow_other_tab(),
+)
 
 pub var current = opening_fair()
 pub var sheet: Sheet? = none
@@ -37,6 +45,14 @@ task show_number {
   restart on @number, linked_number()
 
   router.replace("?fair={@number}")
+}
+
+// The earlier diary is never rewritten, so its damage counts only until it's been carried over.
+task warn_of_damage {
+  text = Storage.get(:unsent, diary_key) else Storage.get(:local, diary_key) else return
+  if not is_intact(text) {
+    toasts.show("Some saved play couldn’t be read.", kind: :warning, duration: 10s)
+  }
 }
 
 pub fn play(step: Step) {

@@ -18,6 +18,9 @@ pub fn open_fair(number: Int, browser: Str = "tab") -> BrowserTab {
 
 pub fn open_fair_one(browser: Str = "tab") -> BrowserTab { open_fair(1, browser: browser) }
 
+// The deck, Add left, Add right and Bank the pot.
+pub const controls = ".deck, .side-button, .bank"
+
 // Draws a card for each letter, and adds it to the left for an L or the right for an R.
 pub fn deal(tab: BrowserTab, sides: Str) {
   for side in sides.chars {
