@@ -23,6 +23,11 @@ pub fn Diary.new() -> Diary {
 // Whether a saved text can be read with nothing left out.
 pub fn is_intact(text: Str) -> Bool { json.try_decode<Diary>(text) is not none }
 
+// Each of these skips the fields that it doesn't name, however damaged they are.
+data AnyObject is Json {}
+data FairsAlone is Json { fairs: List<json.RawJson> }
+data BestAlone is Json { best: Int }
+
 // Keeps each fair that can be read, and the best score if it can. It's none unless the text is a
 // JSON object.
 pub fn Diary.salvage(text: Str) -> Diary? {
@@ -30,20 +35,12 @@ pub fn Diary.salvage(text: Str) -> Diary? {
   claim if is_intact(text) { result == json.try_decode<Diary>(text) }
 
   if json.try_decode<Diary>(text) is some(whole) { return whole }
-
-  // Otherwise one entry that repeats a name, or is nested too deep, would fail the whole text.
-  lenient = json.Options { allow_duplicates: true, keep_deeper_raw: true }
-  parts = json.parse_with(text, lenient) catch _ { return none }
-  if parts.root().as_object() is none { return none }
-  entries = parts.at("fairs").as_list() else json.no_items
+  if json.try_decode<AnyObject>(text) is none { return none }
+  entries = json.try_decode<FairsAlone>(text)?.fairs else []
   Diary {
-    fairs: entries.filter_map(entry => readable<SavedFair>(entry)),
-    best: readable<Int>(parts.at("best")) else 0,
+    fairs: entries.filter_map(entry => json.try_decode<SavedFair>(entry.text())),
+    best: json.try_decode<BestAlone>(text)?.best else 0,
   }
-}
-
-fn readable<T: Json + Owned>(part: json.Node) -> T? {
-  part.decode<T>() catch _ { return none }
 }
 
 pub fn Diary.latest_number(self) -> FairNumber? { @fairs.last()?.number }
