@@ -20,8 +20,14 @@ export async function openFair(number) {
     do await nextFrame(); while (markup() === before);
   }
 
+  // Waits until the page has such an element.
+  async function find(selector) {
+    while (!page()?.querySelector(selector)) await nextFrame();
+    return page().querySelector(selector);
+  }
+
   do await nextFrame(); while (!page());
-  return { markup, press, close: () => frame.remove() };
+  return { markup, press, find, close: () => frame.remove() };
 }
 
 // Posts what went wrong, or nothing if all went well.
