@@ -2,7 +2,7 @@
 <title>Legible</title>
 <body>
 <script type="module">
-import { openFair, report } from "./playing.js";
+import { nextFrame, openFair, report } from "./playing.js";
 
 const pixel = new OffscreenCanvas(1, 1).getContext("2d", { willReadFrequently: true });
 
@@ -27,14 +27,43 @@ function expectLegible(element) {
   const ink = getComputedStyle(element).color;
   const shades = [backdrop, [...backdrop, ink]].map(colors => luminance(colors) + 0.05);
   const contrast = Math.max(...shades) / Math.min(...shades);
-  if (contrast < 4.5) {
+
+  // WCAG asks more of words and numbers than of a sign, such as a clue's "<".
+  if (contrast < (/\w/.test(element.textContent) ? 4.5 : 3)) {
     throw new Error(`"${element.textContent}" has a contrast of only ${contrast.toFixed(2)}`);
+  }
+}
+
+// This leaves out pictures, and what's meant to be faint or unseen.
+function expectAllLegible(page) {
+  for (const animation of page.getAnimations({ subtree: true })) animation.cancel();
+  for (const element of page.querySelectorAll("*")) {
+    const hasText = [...element.childNodes].some(node => node.nodeName === "#text" && node.data.trim());
+    const isExempt = element.closest('svg, s, .sr-only, [aria-disabled="true"]');
+    if (hasText && !isExempt && element.checkVisibility()) expectLegible(element);
   }
 }
 
 report(async () => {
   localStorage.setItem("diary", "hee-haw");
-  const { find } = await openFair(1);
-  expectLegible(await find(".toast"));
+  const { find, press } = await openFair(1);
+  const page = await find(".page");
+  const toast = await find(".toast");
+  for (const kind of ["info", "success", "error", "warning"]) {
+    toast.dataset.kind = kind;
+    expectAllLegible(page);
+  }
+
+  async function checkAfter(keys) {
+    for (const key of keys) {
+      await press(key);
+      expectAllLegible(page);
+    }
+  }
+
+  await checkAfter(["?"]);
+  (await find("dialog[open] button")).click();
+  await nextFrame();
+  for (let round = 0; round < 5; round++) await checkAfter(["d", "p", "ArrowLeft", "b", "n"]);
 });
 </script>

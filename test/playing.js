@@ -1,5 +1,5 @@
 // Helpers for the pages that chromium.py serves.
-const nextFrame = () => new Promise(requestAnimationFrame);
+export const nextFrame = () => new Promise(requestAnimationFrame);
 
 export async function openFair(number) {
   localStorage.setItem("sound", "false");
@@ -22,8 +22,8 @@ export async function openFair(number) {
 
   // Waits until the page has such an element.
   async function find(selector) {
-    while (!page()?.querySelector(selector)) await nextFrame();
-    return page().querySelector(selector);
+    while (!frame.contentDocument.querySelector(selector)) await nextFrame();
+    return frame.contentDocument.querySelector(selector);
   }
 
   do await nextFrame(); while (!page());
