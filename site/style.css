@@ -21,6 +21,7 @@
 
 html, body { background: var(--night) }
 dialog { background: var(--paper); color: var(--ink) }
+.toast { color: var(--ink) }
 h2, h3 { font-family: var(--font-heading) }
 
 .food-icon { display: inline-block; flex: none; width: 1.6em; height: 1.6em; vertical-align: middle }
