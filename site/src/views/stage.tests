@@ -1,0 +1,45 @@
+import test_tabs { BoundingBox, BrowserTab, css, wait }
+import ../playing { controls, open_fair_one, text_of }
+
+with test_tabs
+
+fn expect_controls_at(tab: BrowserTab, start: [BoundingBox]) {
+  wait(500ms)
+  boxes = tab.bounding_boxes(css(controls))
+  expect boxes.size == 4
+  for index, box in boxes {
+    was = start[index]
+    expect (box.x - was.x).abs() <= 1.0 and (box.width - was.width).abs() <= 1.0
+    expect (box.y - was.y).abs() <= 1.0 and (box.height - was.height).abs() <= 1.0
+  }
+}
+
+test "the controls keep their places through ten cards and a peek" {
+  set_time_limit(120s)
+  tab = open_fair_one()
+  tab.set_frame_rate(4)
+  tab.resize(each(320, 390, 620, 1000, 1024, 1366), 800)
+  start = tab.bounding_boxes(css(controls))
+  for index, side in "LLLLLRLLRR".bytes {
+    var buttons: List<Text> = ["Draw a card"]
+    if index == 1 { buttons.push("Peek at odds") }
+    buttons.push(css(if side == 'L' { ".to-left" } else { ".to-right" }))
+    for button in buttons {
+      tab.click(button)
+      expect_controls_at(tab, start)
+    }
+  }
+
+  expect text_of(tab, ".pot text") == "108"
+}
+
+test "at 1366 by 768 the whole stage shows without scrolling" {
+  set_time_limit(120s)
+  tab = open_fair_one()
+  tab.resize(1366, 768)
+  for key in ["d", "p", "left", "b"] {
+    tab.press(key)
+    stage = tab.bounding_box(css(".stage"))
+    expect stage.y >= 0.0 and stage.y + stage.height <= 768.0
+  }
+}
