@@ -1,6 +1,14 @@
 // Helpers for the pages that chromium.py serves.
 export const nextFrame = () => new Promise(requestAnimationFrame);
 
+// The diary has a copy in IndexedDB, which would bring back what was erased.
+export async function eraseStorage() {
+  localStorage.clear();
+  for (const { name } of await indexedDB.databases()) {
+    await new Promise(done => (indexedDB.deleteDatabase(name).onsuccess = done));
+  }
+}
+
 export async function openFair(number) {
   localStorage.setItem("sound", "false");
   const frame = document.createElement("iframe");
@@ -27,7 +35,7 @@ export async function openFair(number) {
   }
 
   do await nextFrame(); while (!page());
-  return { markup, press, find, close: () => frame.remove() };
+  return { frame, markup, press, find, close: () => frame.remove() };
 }
 
 // Posts what went wrong, or nothing if all went well.

@@ -2,17 +2,9 @@
 <title>Twins</title>
 <body>
 <script type="module">
-import { openFair, report } from "./playing.js";
+import { eraseStorage, openFair, report } from "./playing.js";
 
 const donkeys = ["clover", "biscuit", "plato", "nettle", "duchess"];
-
-// The diary has a copy in IndexedDB, which would bring back the other twin's best score.
-async function eraseStorage() {
-  localStorage.clear();
-  for (const { name } of await indexedDB.databases()) {
-    await new Promise(done => (indexedDB.deleteDatabase(name).onsuccess = done));
-  }
-}
 
 // Returns the whole document after each move.
 async function play(number, { donkey, sides }) {

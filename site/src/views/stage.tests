@@ -43,3 +43,28 @@ test "at 1366 by 768 the whole stage shows without scrolling" {
     expect stage.y >= 0.0 and stage.y + stage.height <= 768.0
   }
 }
+
+test "no control moves for a pointer that rests on it or presses it, or a card that's dragged" {
+  set_time_limit(120s)
+  tab = open_fair_one()
+  tab.set_frame_rate(4)
+  start = tab.bounding_boxes(css(controls))
+  for button in [".deck", ".to-left", ".deck", ".to-right", ".bank"] {
+    tab.hover(css(button))
+    expect_controls_at(tab, start)
+    tab.pointer_down()
+    expect_controls_at(tab, start)
+    if button == ".bank" { tab.point_at(css(".commentary"), 0.0, 0.0) }
+    tab.pointer_up()
+  }
+
+  tab.press("d")
+  wait(1s)
+  tab.hover(css(".held"))
+  tab.pointer_down()
+  for side in ["left", "right"] {
+    tab.point_at(css(".to-{side}"), 70.0, 60.0)
+    expect tab.count(css(".held.aim-{side}")) == 1
+    expect_controls_at(tab, start)
+  }
+}
