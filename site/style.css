@@ -20,6 +20,10 @@
 }
 
 html, body { background: var(--night) }
+
+/* The notebook grows during a round, and a scroll bar that came with it would narrow the stage. */
+html { scrollbar-gutter: stable }
+
 dialog { background: var(--paper); color: var(--ink) }
 .toast { color: var(--ink) }
 h2, h3 { font-family: var(--font-heading) }

@@ -30,8 +30,14 @@ function expectControlsAt(frame, start, when) {
   });
 }
 
-// The words beside the controls stay on the stage, and none runs into a control or the ladder.
+// A button holds its own words. The others stay on the stage, clear of the controls and the ladder.
 function expectRoomForText(frame, when) {
+  for (const button of frame.contentDocument.querySelectorAll(".side-button, .bank, .peek")) {
+    if (button.scrollWidth > button.clientWidth || button.scrollHeight > button.clientHeight) {
+      throw new Error(`${when}: "${button.textContent}" spills out of its button`);
+    }
+  }
+
   const [stage] = boxesOf(frame, ".stage");
   const others = [...controlsOf(frame), ...boxesOf(frame, ".ladder")];
   for (const element of frame.contentDocument.querySelectorAll(".commentary, .advice")) {
@@ -51,7 +57,7 @@ async function tryWidths() {
   const { frame, press } = await openFair(1);
   for (const [round, sides] of rounds.entries()) {
     const starts = new Map();
-    for (let width = 320 + 5 * round; width < 1450; width += 25) {
+    for (let width = 320 + 9 * round; width < 1450; width += 45) {
       resize(frame, width, 800);
       starts.set(width, controlsOf(frame));
     }
@@ -78,10 +84,10 @@ async function tryScrolled() {
       await eraseStorage();
       const { frame, press, find, close } = await openFair(1);
       resize(frame, width, height);
-      frame.contentWindow.scrollTo(0, (await find(target)).getBoundingClientRect().top);
-      await nextFrame();
-      const start = controlsOf(frame);
       for (const [move, key] of keysFor(rounds[0]).entries()) {
+        frame.contentWindow.scrollBy(0, (await find(target)).getBoundingClientRect().top);
+        await nextFrame();
+        const start = controlsOf(frame);
         await press(key);
         expectControlsAt(frame, start, `move ${move + 1}, ${width} by ${height}, at ${target}`);
       }

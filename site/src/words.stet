@@ -12,15 +12,33 @@ pub table posture(ears: Ears) -> Str {
 
 // What has just happened, and what the player can do about it.
 pub fn status(donkey: Donkey, round: Round) -> Text {
+  claim round.is_over() or statuses_in_play(donkey).has(result)
+
   match round.phase {
-    :between_cards if round.turns.is_empty() =>
-      "Draw a card, and keep the two stacks so even that {donkey.title} can’t choose."
-    :between_cards if round.allows(:draw) => "{leaning(round.ears())} Bank, or draw again?"
-    :between_cards => "The whole deck, and {donkey.title} is still undecided! Bank your coins."
-    :holding => "{leaning(round.ears())} Which side gets this card?"
+    :between_cards if round.turns.is_empty() => opening(donkey)
+    :between_cards if round.allows(:draw) => bank_or_draw(round.ears())
+    :between_cards => whole_deck(donkey)
+    :holding => which_side(round.ears())
     :banked => "You banked {coins(round.pot)}, and {donkey.title} is still thinking it over."
     :walked => "Hee-haw! {donkey.title} chose the {round.ears().name} stack, and you lost a pot of {coins(round.turns.sum(turn => turn.coins))}."
   }
+}
+
+// Every status that can show before the round is over.
+pub fn statuses_in_play(donkey: Donkey) -> List<Text> {
+  Ears.all.map(bank_or_draw) + Ears.all.map(which_side) + [opening(donkey), whole_deck(donkey)]
+}
+
+fn opening(donkey: Donkey) -> Text {
+  "Draw a card, and keep the two stacks so even that {donkey.title} can’t choose."
+}
+
+fn bank_or_draw(ears: Ears) -> Text { "{leaning(ears)} Bank, or draw again?" }
+
+fn which_side(ears: Ears) -> Text { "{leaning(ears)} Which side gets this card?" }
+
+fn whole_deck(donkey: Donkey) -> Text {
+  "The whole deck, and {donkey.title} is still undecided! Bank your coins."
 }
 
 table leaning(ears: Ears) -> Str {

@@ -9,7 +9,7 @@
 .hand { position: relative; width: 7.75rem; height: 10.25rem }
 .held { position: absolute; inset: 0; z-index: 1; cursor: grab; touch-action: pan-y; user-select: none; transition: translate 0.2s, rotate 0.2s }
 .held.dragged { cursor: grabbing; transition: none }
-.dealing:has(.aim-left) .to-left, .dealing:has(.aim-right) .to-right { background: var(--gold); scale: 1.08 }
+.dealing:has(.aim-left) .to-left, .dealing:has(.aim-right) .to-right { background: var(--gold) }
 
 .deck {
   display: grid;
@@ -22,17 +22,18 @@
   box-shadow: 0 3px 0 #cbbd9b, 0 6px 0 #a99b7b, 0 10px 14px #0007;
   color: var(--ink);
   opacity: 1;
-  transition: translate 0.15s;
+  transition: filter 0.15s;
 }
 
 .deck span { display: grid; padding: 0.5rem 0.7rem; border-radius: 8px; background: var(--paper); text-align: center }
 .deck strong { font: 700 1.3rem/1.1 var(--font-heading) }
 .deck[aria-disabled="true"] { opacity: 0.5 }
-.deck[aria-disabled="false"]:hover { translate: 0 -4px }
+.deck[aria-disabled="false"]:hover { filter: brightness(1.1) }
 
 .side-button {
   display: grid;
-  place-content: center;
+  grid-template-columns: minmax(0, 1fr);
+  align-content: center;
   justify-items: center;
   gap: 0.15rem;
   height: 7.5rem;
@@ -53,7 +54,7 @@
   color: var(--faint-chalk);
 }
 
-.chance { font-size: 0.9rem; font-weight: 700 }
+.chance { width: min(4.75rem, 100%); font-size: 0.9rem; font-weight: 700 }
 .chance i { display: block; height: 6px }
-.chance > i { overflow: hidden; width: 4.75rem; margin-top: 0.15rem; border-radius: 3px; background: var(--risk) }
+.chance > i { overflow: hidden; margin-top: 0.15rem; border-radius: 3px; background: var(--risk) }
 .chance i i { background: var(--safe) }

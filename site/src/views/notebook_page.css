@@ -16,7 +16,11 @@ header { display: flex; flex-wrap: wrap; gap: 0 0.5rem; align-items: baseline; j
 h2 { margin: 0; font-size: 1.25rem }
 h3 { margin: 0 0 0.4rem; border-bottom: 1px solid var(--rule); font-size: 0.85rem; font-style: italic; font-weight: 400; line-height: 1.6 }
 p { margin: 0; color: var(--faint-ink); font-size: 0.8rem }
-.tally strong { color: var(--ink); font-size: 1.15rem }
+.tally strong { display: inline-block; min-width: 3ch; text-align: right; color: var(--ink); font-size: 1.15rem }
+section { container-type: inline-size }
+
+/* The first clue is shorter than the words it replaces, and the page mustn't shrink mid-round. */
+section:last-of-type { min-height: 5.5rem }
 
 .likelihoods { display: grid; grid-template-columns: auto 3.6rem repeat(6, 1fr); gap: 3px; align-items: center; margin-top: 3px; font-size: 0.85rem; line-height: 2rem }
 .likelihoods s { color: #a89a85; text-align: center; text-decoration: line-through 1px var(--risk) }

@@ -4,6 +4,9 @@ circle { fill: var(--gold); stroke: #a87a16; stroke-width: 2; animation: drop 0.
 .clay { fill: #b5532f; stroke: #5c2815; stroke-width: 2 }
 text { fill: #fff; font-size: 27px; font-weight: 800; text-anchor: middle; transform-origin: 0 38px; animation: swell 0.5s }
 
+/* The look would squeeze a pressed button, and this one has to hold still. */
+.bank:active { scale: none }
+
 .ladder { display: grid; grid-auto-flow: column; grid-auto-columns: minmax(0, 1fr); gap: 3px; margin: 0; padding: 0; list-style: none }
 
 li {

@@ -17,11 +17,20 @@ h2 small { color: var(--faint-ink); font-size: 0.9rem; font-style: italic; font-
 .patience strong { margin-right: 0.2rem; padding: 0.2rem 0.6rem; border-radius: 1rem; background: var(--ink); color: var(--paper); font-size: 0.9rem }
 
 .felt { --ring: var(--gold); display: grid; gap: 0.7rem; padding: 0.7rem clamp(0.6rem, 2vw, 1.25rem) 0.9rem; outline: none }
-.commentary { margin: 0; font-size: 1rem; font-weight: 600; line-height: 1.35; text-align: center; text-wrap: balance }
-.controls { display: grid; grid-template-columns: 1fr 3fr 1fr; gap: 0.9rem; align-items: center; min-height: 10.75rem }
+.status-line { display: grid; font-size: 1rem; font-weight: 600; line-height: 1.35; text-align: center }
+.status-line p { grid-area: 1 / 1; margin: 0; text-wrap: balance }
+.spacer::before { content: attr(data-sentence); visibility: hidden }
+
+/* No track's size depends on the advice, which changes with every move. */
+.controls {
+  display: grid;
+  grid-template: 10.75rem / minmax(7rem, 1fr) minmax(0, 3fr) minmax(7.75rem, 1fr);
+  gap: 0.9rem min(0.9rem, 1.5cqw);
+  align-items: center;
+}
 
 @container (width < 36rem) {
-  .commentary { min-height: 2lh; font-size: 0.9rem }
-  .controls { grid-template-columns: 1fr 1fr }
+  .status-line { min-height: 2lh; font-size: 0.9rem }
+  .controls { grid-template: auto 8.5rem / repeat(2, minmax(0, 1fr)) }
   .controls :global(.dealing) { grid-area: 1 / 1 / 2 / 3 }
 }

@@ -20,7 +20,7 @@ pub view Stage() {
     <Scene donkey={game.donkey} round={game.round} on.choose={game.play(:move(:place(value)))}/>
     <Crib round={game.round}/>
     <div class="felt" tabindex="-1">
-      <p class="commentary" role="status">{words.status(game.donkey, game.round)}</p>
+      <StatusLine/>
       if game.round.revealed_tastes() is some(tastes) {
         <Verdict tastes={tastes}/>
       } else {
@@ -29,4 +29,15 @@ pub view Stage() {
       <Ladder/>
     </div>
   </section>
+}
+
+// The round's other sentences lie unseen under this one, so that it's as tall as the tallest of
+// them in any font and at any width, and the controls below it hold still.
+view StatusLine() {
+  <div class="status-line">
+    <p class="commentary" role="status">{words.status(game.donkey, game.round)}</p>
+    for sentence in words.statuses_in_play(game.donkey) {
+      <p class="spacer" data-sentence={sentence}></p>
+    }
+  </div>
 }

@@ -12,5 +12,10 @@ text { font-size: 9px; text-anchor: middle }
 .halved { background: linear-gradient(90deg, #f2583a 50%, var(--pen) 50%) }
 .truth { fill: none; stroke: var(--risk); stroke-width: 2.5; border: 2px solid var(--risk) }
 
-.legend { display: flex; flex-wrap: wrap; gap: 0 0.6rem; align-content: start; min-height: 2lh; margin: 0.3rem 0 0; color: var(--faint-ink); font-size: 0.75rem }
+/* There's room for its longest form, since a page that got shorter could move the controls. */
+.legend { display: flex; flex-wrap: wrap; gap: 0 0.6rem; align-content: start; min-height: 3lh; margin: 0.3rem 0 0; color: var(--faint-ink); font-size: 0.75rem }
 i { display: inline-block; width: 0.65rem; height: 0.65rem; margin-right: 0.25rem; border-radius: 50% }
+
+@container (width < 20rem) {
+  .legend { min-height: 4lh }
+}

@@ -42,11 +42,14 @@ test "a double click on Bank doesn't skip the verdict" {
   // At this width, the next button appears where the top of Bank was.
   tab.resize(540, 1000)
   deal(tab, "L")
-  tab.point_at("Bank the pot", 50.0, 4.0)
+  pointer_y = tab.bounding_box("Bank the pot").y + 1.0
+  tab.point_at("Bank the pot", 50.0, 1.0)
   for _ in 0..2 {
     tab.pointer_down()
     tab.pointer_up()
   }
 
   expect tab.is_visible("Meet Biscuit") and text_of(tab, ".purse strong") == "2"
+  next = tab.bounding_box("Meet Biscuit")
+  expect next.y < pointer_y < next.y + next.height
 }
