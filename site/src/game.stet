@@ -61,7 +61,15 @@ pub fn play(step: Step) {
     or Fair.allows(step: step) returned false
     or (Fair.play(step: step) called and save called)
 
-  if take_missed_steps() or not @current.allows(step) { return }
+  // The copy comes first, because reading the diary again may itself move the fair on.
+  var on_screen = @current
+  @saved.read_again()
+  if take_missed_steps(edit on_screen, @saved.value) {
+    @current = on_screen
+    return
+  }
+
+  if not @current.allows(step) { return }
   @current.play(step)
   save(@current)
   if step is :move(move) { sound.play(tune_for(move, @current.round)) }
@@ -92,11 +100,19 @@ fn save(played: Fair) { @saved.change(it => it.record(played)) }
 fn follow_other_tab() { @current.catch_up(@saved.value.steps_of(@number)) }
 
 // A tab that's been asleep may not have heard of another's saves. Returns whether it was behind.
-fn take_missed_steps() -> Bool {
-  shown = @current.steps.size
-  @saved.read_again()
-  follow_other_tab()
-  @current.steps.size > shown
+// It's passed the fair and the diary because the prover can't take a claim on those vars.
+fn take_missed_steps(edit fair: Fair, diary: Diary) -> Bool {
+  claim result == (fair.steps != old fair.steps)
+
+  // A tab loses a move only if the diary has all of its steps, and more.
+  claim if result {
+    known = diary.steps_of(fair.number)
+    (old fair.steps).is_prefix_of(known) and known != old fair.steps
+  }
+
+  shown = fair.steps.size
+  fair.catch_up(diary.steps_of(fair.number))
+  fair.steps.size > shown
 }
 
 fn linked_number() -> FairNumber? { FairNumber.of(try router.query("fair")?.to_int()) }

@@ -6,6 +6,12 @@ import ./playing { deal, leave_verdict, open_fair, open_fair_one, play_fair, tex
 
 with test_tabs
 
+test "a single tab with no diary takes its first move" {
+  tab = open_fair_one()
+  tab.click("Draw a card")
+  expect text_of(tab, ".face p") == "1 carrot"
+}
+
 test "reloading doesn't get rid of a card that's been drawn, or of a peek" {
   tab = open_fair_one()
   deal(tab, "LL")
