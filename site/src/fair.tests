@@ -1,4 +1,5 @@
 import ./food { Tastes }
+import ./hunch { next_hunch }
 
 fn bank_one_card(edit fair: Fair) {
   for move in [Move.draw, Move.place(:left), Move.bank] { fair.play(:move(move)) }
@@ -6,10 +7,11 @@ fn bank_one_card(edit fair: Fair) {
 
 // Random steps seldom get past the first donkey, so this chooses among those that are allowed.
 pub fn steps_to_the_end(number: FairNumber, seed: Int) -> List<Step> {
-  moves = [Move.draw, Move.peek, Move.place(:left), Move.place(:right), Move.bank]
-  steps = moves.map(move => Step.move(move)) + [Step.next_donkey]
+  moves: List<Move> = [:draw, :peek, :place(:left), :place(:right), :bank, :clear_hunch]
   var fair = Fair(number), rng = random.new(seed)
   while not fair.is_over() {
+    steps = moves.map(move => Step.move(move))
+      + [Step.move(:choose_hunch(next_hunch(fair.round))), Step.next_donkey]
     fair.play(rng.choice(steps.filter(step => fair.allows(step))) else panic("the fair is stuck"))
   }
 

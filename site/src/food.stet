@@ -1,4 +1,5 @@
 // The three foods, mixtures of them, and what a donkey thinks they're worth.
+import json { Json }
 
 pub table Food | title: Str | singular: Str | plural: Str {
   hay          | "Hay"      | "hay"         | "hay"
@@ -55,6 +56,7 @@ pub const highest_taste = 3
 pub type Taste = Int where lowest_taste <= it <= highest_taste
 
 pub data Tastes { hay: Taste, carrots: Taste, thistles: Taste }
+pub Tastes is Json
 
 pub fn Tastes.for_food(self, food: Food) -> Taste {
   match food {

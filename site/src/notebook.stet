@@ -41,3 +41,9 @@ pub fn Notebook.suspects(self, patience: Patience) -> List<Tastes> {
 
   @entries.filter(tastes => @sightings.all(sighting => sighting.hooves_fit(tastes, patience)))
 }
+
+pub fn Notebook.is_suspect(self, tastes: Tastes, patience: Patience) -> Bool {
+  claim result == @suspects(patience).has(tastes)
+
+  @sightings.all(sighting => sighting.ears_fit(tastes) and sighting.hooves_fit(tastes, patience))
+}

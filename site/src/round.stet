@@ -7,8 +7,9 @@ import ./stacks { Ears, Patience, Side, Stacks }
 // Every payment in a round is multiplied by its stake.
 pub type Stake = Int where it >= 1
 
-// To peek is to be shown the odds for the card in hand, which halves what that card pays.
-pub type Move = draw | peek | place(Side) | bank
+// To peek is to be shown the odds for the card in hand, which halves what that card pays. A hunch
+// is a set of tastes that the player is trying out.
+pub type Move = draw | peek | place(Side) | bank | choose_hunch(Tastes) | clear_hunch
 pub Move is Json
 
 pub type Phase = between_cards | holding | banked | walked
@@ -26,6 +27,8 @@ pub type Round {
   pub readonly pot: Int = 0,
   pub readonly phase: Phase = :between_cards,
   pub readonly has_peeked: Bool = false,
+  pub readonly hunch: Tastes? = none,
+  pub readonly has_just_lost_hunch: Bool = false,
 }
   // The donkey has walked exactly when the difference exceeds its patience.
   claim (@phase == :walked)
@@ -43,6 +46,9 @@ pub type Round {
   claim if @phase == :holding { @turns.size < @deck.size }
   // A peek is only ever at the card in hand.
   claim if @has_peeked { @phase == :holding }
+  // A hunch explains all that the donkey has done, unless that was to walk.
+  claim if @hunch is some(hunch) and @phase != :walked { @notebook.is_suspect(hunch, @patience) }
+  claim if @has_just_lost_hunch { @hunch is none and @phase == :between_cards }
 
 pub fn Round.new(tastes: Tastes, take deck: List<Mix>, patience: Patience, stake: Stake) -> Round {
   claim result.tastes == tastes and result.deck == old deck
@@ -58,6 +64,8 @@ pub spec fn Round.is_untouched(self) -> Bool {
     and @pot == 0
     and @turns.is_empty()
     and @notebook.sightings.is_empty()
+    and @hunch is none
+    and not @has_just_lost_hunch
 }
 
 pub spec fn Round.has_same_deal(self, other: Round) -> Bool {
@@ -67,13 +75,16 @@ pub spec fn Round.has_same_deal(self, other: Round) -> Bool {
     and @stake == other.stake
 }
 
-// Whether this is the other round, perhaps further on. No turn, draw or peek has been taken back.
+// Whether this is the other round, perhaps further on. No turn, draw or peek has been taken back,
+// and nor has a hunch that was tried on the card in hand.
 pub spec fn Round.continues(self, earlier: Round) -> Bool {
   @has_same_deal(earlier)
     and earlier.turns.is_prefix_of(@turns)
     and (if earlier.is_over() { self == earlier })
     and (if earlier.phase == :holding and @turns.size == earlier.turns.size {
-      @phase == :holding and (@has_peeked or not earlier.has_peeked)
+      @phase == :holding
+        and (@has_peeked or not earlier.has_peeked)
+        and (@hunch == earlier.hunch or earlier.hunch is none)
     })
 }
 
@@ -82,6 +93,14 @@ pub spec fn Round.looks_like(self, other: Round) -> Bool {
   identical(other, Round { ..self, tastes: other.tastes, deck: other.deck })
     and @deck.size == other.deck.size
     and @card_in_hand() == other.card_in_hand()
+}
+
+pub spec fn Round.is_same_but_for_hunch(self, other: Round) -> Bool {
+  identical(other, Round {
+    ..self,
+    hunch: other.hunch,
+    has_just_lost_hunch: other.has_just_lost_hunch,
+  })
 }
 
 pub spec fn Round.after(self, move: Move) -> Round {
@@ -122,6 +141,7 @@ pub fn Round.forgone_card(self) -> Mix? {
 // The tastes that explain all that the donkey has done.
 pub fn Round.suspects(self) -> List<Tastes> {
   claim result.has(@tastes)
+  claim if @hunch is some(hunch) and not @is_over() { result.has(hunch) }
   claim result.all_distinct(tastes => tastes)
   claim every tastes: Tastes {
     result.has(tastes) == every sighting in @notebook.sightings {
@@ -147,7 +167,14 @@ pub fn Round.allows(self, move: Move) -> Bool {
     :peek => @phase == :holding and not @has_peeked
     :place(_) => @phase == :holding
     :bank => @phase == :between_cards and @pot > 0
+    :choose_hunch(tastes) => @can_choose_hunch() and @notebook.is_suspect(tastes, @patience)
+    :clear_hunch => @phase == :between_cards and @hunch is not none
   }
+}
+
+// Trying one hunch after another on the card in hand would be a free peek.
+fn Round.can_choose_hunch(self) -> Bool {
+  @phase == :between_cards or (@phase == :holding and @hunch is none)
 }
 
 // This is the only way to change a round. A move that isn't allowed does nothing.
@@ -198,12 +225,33 @@ pub fn Round.play(edit self, move: Move) {
   claim if @phase == :holding and old @phase != :holding { move == :draw }
   claim if @phase == :banked and old @phase != :banked { move == :bank and @pot > 0 }
 
+  // Only a solid dot can be chosen, and with a card in hand only if there's no hunch yet. A hunch
+  // is cleared on request between cards, or when the donkey stays and it's no longer a solid dot.
+  claim @hunch == match move {
+    _ if old @is_over() or (old @hunch is not none and @phase == :holding) => old @hunch
+    :choose_hunch(tastes) if @suspects().has(tastes) => some(tastes)
+    :clear_hunch => none
+    :place(_) if old @hunch is some(hunch) and not @is_over() and not @suspects().has(hunch) => none
+    else => old @hunch
+  }
+
+  // The player is told that a hunch was ruled out just until the next move.
+  claim if old @allows(move) {
+    @has_just_lost_hunch == (move is :place(_) and old @hunch is not none and @hunch is none)
+  }
+
+  // Choosing or clearing a hunch changes nothing else.
+  claim if move is :choose_hunch(_) | :clear_hunch { @is_same_but_for_hunch(old self) }
+
   if not @allows(move) { return }
+  @has_just_lost_hunch = false
   match move {
     :draw => @phase = :holding
     :peek => @has_peeked = true
     :place(side) => @place(side)
     :bank => @phase = :banked
+    :choose_hunch(tastes) => @hunch = tastes
+    :clear_hunch => @hunch = none
   }
 }
 
@@ -221,4 +269,8 @@ fn Round.place(edit self, side: Side) {
   @pot = if stayed { @pot + coins } else { 0 }
   @phase = if stayed { :between_cards } else { :walked }
   @has_peeked = false
+  if stayed and @hunch is some(hunch) and not @notebook.is_suspect(hunch, @patience) {
+    @hunch = none
+    @has_just_lost_hunch = true
+  }
 }

@@ -54,3 +54,33 @@ test "the tastes and the next card are secret until the pot is banked" {
   expect round.revealed_tastes() == tastes and round.forgone_card() == Mix { hay: 1 }
   expect round.pot == 10
 }
+
+// This fits a carrot on the left, but would have walked once the hay had joined it.
+const too_keen = Tastes { hay: 2, carrots: 3, thistles: 0 }
+
+test "with a card in hand, a hunch can be chosen, but not changed or cleared" {
+  expect after([:draw, :choose_hunch(too_keen)]).hunch == too_keen
+  move = each(Move.choose_hunch(tastes), Move.clear_hunch)
+  expect after([:choose_hunch(too_keen), :draw, move]).hunch == too_keen
+  expect after([:choose_hunch(too_keen), move]).hunch != too_keen
+}
+
+test "a hunch that the donkey's staying rules out is cleared, which is told until the next move" {
+  var round = after([:choose_hunch(too_keen), :draw, :place(:left)])
+  expect round.hunch == too_keen and not round.has_just_lost_hunch
+  for move in [Move.draw, :place(:left), :peek, :choose_hunch(too_keen), :clear_hunch] {
+    round.play(move)
+  }
+
+  expect round.notebook.entries.has(too_keen) and round.hunch is none and round.has_just_lost_hunch
+  round.play(each(Move.draw, Move.bank, Move.choose_hunch(tastes)))
+  expect not round.has_just_lost_hunch
+}
+
+test "a walk leaves the hunch as it was, and then nothing changes it" {
+  mild = Tastes { hay: 0, carrots: 1, thistles: 0 }
+  var round =
+    after([:choose_hunch(mild), :draw, :place(:left), :draw, :place(:left), :draw, :place(:right)])
+  round.play(each(Move.choose_hunch(tastes), Move.clear_hunch))
+  expect round.phase == :walked and round.hunch == mild and not round.has_just_lost_hunch
+}

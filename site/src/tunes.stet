@@ -19,6 +19,7 @@ fn chime(semitones: Int, seconds: F64) -> Note {
 pub fn tune_for(move: Move, round: Round) -> List<Note> {
   match move {
     :draw | :peek => [Note { from: 220.0, to: 440.0, seconds: 0.07 }]
+    :choose_hunch(_) | :clear_hunch => [chime(12, 0.05)]
     :place(_) if round.phase == :walked => [hee, haw, hee, haw]
     :place(_) => [chime(scale[round.turns.size - 1], 0.35)]
     :bank => scale[..round.turns.size].map(step => chime(step, 0.07)) + [chime(24, 0.4)]
