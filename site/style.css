@@ -8,6 +8,7 @@
   --ink: #3a2a22;
   --faint-ink: #6f5d4e;
   --pen: #31587f;
+  --hunch: #d5e7f7;
   --paper: #fdf6e3;
   --rule: #e4d7b8;
   --night: #1b2d25;

@@ -25,7 +25,7 @@ view Page() {
     <Masthead/>
     <main>
       <Stage/>
-      <NotebookPage round={game.round}/>
+      <NotebookPage round={game.round} on.move={game.play(:move(value))}/>
     </main>
     <FairBar/>
     if game.sheet == :help { <Help/> }

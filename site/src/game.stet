@@ -5,6 +5,8 @@ import widgets/toasts
 import ./buridan { Scorecard }
 import ./diary { Diary, is_intact }
 import ./fair { Fair, FairNumber, Step, fair_count }
+import ./hunch { next_hunch }
+import ./round { Move }
 import ./sound
 import ./tunes { tune_for }
 
@@ -31,6 +33,8 @@ pub live best = @saved.value.best
 pub live round = @current.round
 pub live donkey = @current.donkey
 live number = @current.number
+
+pub live next_hunch_move = Move.choose_hunch(next_hunch(@round))
 
 live rival = Scorecard(@number)
 

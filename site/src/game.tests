@@ -79,7 +79,7 @@ fn diary_after(number: FairNumber, steps: [Step]) -> Text {
 
 test "a move that's chosen from an out-of-date screen only brings the screen up to date" {
   set_time_limit(120s)
-  seed = each(0..18)
+  seed = each(0..21)
   var rng = random.new(seed)
   steps = steps_to_the_end(1, seed)
   shown = rng.below(steps.size)
@@ -88,7 +88,7 @@ test "a move that's chosen from an out-of-date screen only brings the screen up 
   tab.store(:unsent, "diary", diary_after(1, steps[..shown]))
   tab.store(:unsent, "diary", latest, is_heard: false)
 
-  keys = ["d", "p", "left", "right", "b", "n"]
+  keys = ["d", "p", "left", "right", "b", "n", "h"]
   tab.press(keys[seed % keys.size])
   expect tab.stored(:unsent, "diary") == latest
   caught_up = tab.screen()

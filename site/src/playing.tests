@@ -7,6 +7,7 @@
 //   Thistles   0   1   0   0   2   3   2   0   1   0
 //   Worth     -1   1  -2   0  -3  -4  -2   6  -1  10
 import test_tabs { BrowserTab, css, open_blank_tab, wait }
+import ./words { signed }
 
 // The sound is off, since a test that makes any has to run in Chromium, which is much slower.
 pub fn open_fair(number: Int, browser: Str = "tab") -> BrowserTab {
@@ -18,8 +19,8 @@ pub fn open_fair(number: Int, browser: Str = "tab") -> BrowserTab {
 
 pub fn open_fair_one(browser: Str = "tab") -> BrowserTab { open_fair(1, browser: browser) }
 
-// The deck, Add left, Add right and Bank the pot.
-pub const controls = ".deck, .side-button, .bank"
+// The deck, Add left, Add right, Bank the pot and Next hunch.
+pub const controls = ".deck, .side-button, .bank, .next-hunch"
 
 // Draws a card for each letter, and adds it to the left for an L or the right for an R.
 pub fn deal(tab: BrowserTab, sides: Str) {
@@ -27,6 +28,16 @@ pub fn deal(tab: BrowserTab, sides: Str) {
     tab.click("Draw a card")
     tab.click(css(if side == 'L' { ".to-left" } else { ".to-right" }))
   }
+}
+
+// A selector for the notebook's dot with these tastes.
+pub fn dot(hay: Int, carrots: Int, thistles: Int) -> Text {
+  "[data-tip=\"Hay {signed(hay)}, carrots {signed(carrots)}, thistles {signed(thistles)}\"]"
+}
+
+// The hunch's three values as the stage shows them, or nothing if there's none.
+pub fn hunch_of(tab: BrowserTab) -> Text {
+  tab.texts(css(".hunch-tastes > span")).map(taste => "{taste.cut_last(' ').1 else ""}").join(" ")
 }
 
 // Takes a moment over a round's verdict, and then leaves it.

@@ -28,6 +28,11 @@ pub view Help() {
         "The cards grow, and so does their pay. If you’re stuck on one, peek at the odds for half its pay."
       </li>
       <li>
+        <strong>"Follow a hunch, for free. "</strong>
+        "Pick a solid dot in the notebook, or press Next hunch, to see the sums as if those were the tastes. "
+        "Pick it again to clear it. You can’t change or clear a hunch with a card in hand."
+      </li>
+      <li>
         <strong>"Beat Buridan over five donkeys. "</strong>
         "The old philosopher gets the same cards as you, but he peeks at every one."
       </li>

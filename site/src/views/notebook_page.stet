@@ -1,7 +1,7 @@
 // The notebook: what each food may be worth, every set of tastes that's left, and the clues.
 import ../food { Food, Mix, Tastes, all_tastes, taste_scale }
 import ../notebook { Sighting }
-import ../round { Round }
+import ../round { Move, Round }
 import ../stacks { Ears }
 import ../words { signed }
 import ./food_art { FoodIcon }
@@ -9,7 +9,7 @@ import ./taste_map { TasteMap }
 
 const taste_count = all_tastes().size
 
-pub view NotebookPage(round: Round) {
+pub view NotebookPage(round: Round, on.move: Move) {
   live suspects = round.suspects()
 
   <aside aria-label="Notebook">
@@ -25,7 +25,7 @@ pub view NotebookPage(round: Round) {
     </section>
     <section>
       <h3>"Every set of tastes that’s left"</h3>
-      <TasteMap round={round}/>
+      <TasteMap round={round} on.move={on.move(value)}/>
     </section>
     <section>
       <h3>"What the ears have said"</h3>

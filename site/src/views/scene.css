@@ -1,7 +1,7 @@
 .scene {
   display: block;
   width: 100%;
-  max-height: max(15rem, 100dvh - 26.5rem);
+  max-height: max(15rem, 100dvh - 30.5rem);
   background: linear-gradient(var(--sky), var(--horizon) 60%);
   user-select: none;
 }

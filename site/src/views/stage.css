@@ -21,16 +21,19 @@ h2 small { color: var(--faint-ink); font-size: 0.9rem; font-style: italic; font-
 .status-line p { grid-area: 1 / 1; margin: 0; text-wrap: balance }
 .spacer::before { content: attr(data-sentence); visibility: hidden }
 
-/* No track's size depends on the advice, which changes with every move. */
+/* No track's size depends on the advice or the hunch, which change with every move. */
 .controls {
   display: grid;
-  grid-template: 10.75rem / minmax(7rem, 1fr) minmax(0, 3fr) minmax(7.75rem, 1fr);
-  gap: 0.9rem min(0.9rem, 1.5cqw);
+  grid-template: 10.75rem 3.75rem / minmax(7rem, 1fr) minmax(0, 3fr) minmax(7.75rem, 1fr);
+  gap: 0.6rem min(0.9rem, 1.5cqw);
   align-items: center;
 }
 
+.controls :global(.hunch-slip) { grid-area: 2 / 2 / 3 / 4; align-self: stretch }
+
 @container (width < 36rem) {
   .status-line { min-height: 2lh; font-size: 0.9rem }
-  .controls { grid-template: auto 8.5rem / repeat(2, minmax(0, 1fr)) }
-  .controls :global(.dealing) { grid-area: 1 / 1 / 2 / 3 }
+  .controls { grid-template: 3.75rem auto 8.5rem / repeat(2, minmax(0, 1fr)) }
+  .controls :global(.hunch-slip) { grid-area: 1 / 1 / 2 / 3 }
+  .controls :global(.dealing) { grid-area: 2 / 1 / 3 / 3 }
 }

@@ -4,6 +4,7 @@ import ../words
 import ./advice { Advice }
 import ./crib { Crib }
 import ./dealing { Dealing }
+import ./hunch_slip { HunchSlip }
 import ./pot { Ladder, Pot }
 import ./scene { Scene }
 import ./verdict { Verdict }
@@ -24,7 +25,7 @@ pub view Stage() {
       if game.round.revealed_tastes() is some(tastes) {
         <Verdict tastes={tastes}/>
       } else {
-        <div class="controls"><Pot/><Dealing/><Advice/></div>
+        <div class="controls"><Pot/><Dealing/><Advice/><HunchSlip/></div>
       }
       <Ladder/>
     </div>

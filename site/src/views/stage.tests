@@ -6,7 +6,7 @@ with test_tabs
 fn expect_controls_at(tab: BrowserTab, start: [BoundingBox]) {
   wait(500ms)
   boxes = tab.bounding_boxes(css(controls))
-  expect boxes.size == 4
+  expect boxes.size == 5
   for index, box in boxes {
     was = start[index]
     expect (box.x - was.x).abs() <= 1.0 and (box.width - was.width).abs() <= 1.0
@@ -14,7 +14,7 @@ fn expect_controls_at(tab: BrowserTab, start: [BoundingBox]) {
   }
 }
 
-test "the controls keep their places through ten cards and a peek" {
+test "the controls keep their places through ten cards, a peek and hunches" {
   set_time_limit(120s)
   tab = open_fair_one()
   tab.set_frame_rate(4)
@@ -22,6 +22,7 @@ test "the controls keep their places through ten cards and a peek" {
   start = tab.bounding_boxes(css(controls))
   for index, side in "LLLLLRLLRR".bytes {
     var buttons: List<Text> = ["Draw a card"]
+    if index < 3 { buttons.insert(0, "Next hunch") }
     if index == 1 { buttons.push("Peek at odds") }
     buttons.push(css(if side == 'L' { ".to-left" } else { ".to-right" }))
     for button in buttons {
@@ -37,7 +38,7 @@ test "at 1366 by 768 the whole stage shows without scrolling" {
   set_time_limit(120s)
   tab = open_fair_one()
   tab.resize(1366, 768)
-  for key in ["d", "p", "left", "b"] {
+  for key in ["h", "d", "p", "left", "b"] {
     tab.press(key)
     stage = tab.bounding_box(css(".stage"))
     expect stage.y >= 0.0 and stage.y + stage.height <= 768.0
@@ -49,7 +50,7 @@ test "no control moves for a pointer that rests on it or presses it, or a card t
   tab = open_fair_one()
   tab.set_frame_rate(4)
   start = tab.bounding_boxes(css(controls))
-  for button in [".deck", ".to-left", ".deck", ".to-right", ".bank"] {
+  for button in [".next-hunch", ".deck", ".to-left", ".deck", ".to-right", ".bank"] {
     tab.hover(css(button))
     expect_controls_at(tab, start)
     tab.pointer_down()

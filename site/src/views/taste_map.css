@@ -1,11 +1,14 @@
 .grids { display: grid; grid-template-columns: repeat(3, 1fr); gap: 0.3rem }
-svg { width: 100%; overflow: visible }
+svg { width: 100%; overflow: visible; touch-action: manipulation }
 text { font-size: 9px; text-anchor: middle }
 .thistles { fill: #7d3d9b; font-size: 10.5px; font-weight: 700 }
 .hay { fill: #856008 }
 .carrots { fill: #b04a0c; text-anchor: end }
 .ruling { stroke: var(--rule) }
 
+rect { fill: transparent }
+.ready { cursor: pointer }
+.hunch { fill: var(--hunch); stroke: var(--pen); stroke-width: 1.5; border: 1.5px solid var(--pen); border-radius: 2px; background: var(--hunch) }
 .suspect { fill: var(--pen); stroke: var(--pen); background: var(--pen) }
 .cleared { fill: var(--paper); stroke: var(--faint-ink); border: 1px solid }
 .bolts { fill: #f2583a }

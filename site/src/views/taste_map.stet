@@ -1,7 +1,8 @@
 // A dot for each of the notebook's entries. There's a grid for each value of thistles, in which hay
 // goes across and carrots go up.
 import ../food { Taste, Tastes, highest_taste, lowest_taste, taste_scale }
-import ../round { Round }
+import ../hunch { move_for_dot }
+import ../round { Move, Round }
 import ../stacks { Side }
 import ../words { number, signed }
 
@@ -15,7 +16,7 @@ fn describe(tastes: Tastes) -> Text {
   "Hay {signed(tastes.hay)}, carrots {signed(tastes.carrots)}, thistles {signed(tastes.thistles)}"
 }
 
-pub view TasteMap(round: Round) {
+pub view TasteMap(round: Round, on.move: Move) {
   live suspects = round.suspects()
 
   <div class="grids">
@@ -28,11 +29,17 @@ pub view TasteMap(round: Round) {
       >
         <Grid thistles={thistles}/>
         for tastes in entries key (tastes.hay, tastes.carrots) {
+          // A keyboard reaches the dots by Next hunch.
           <g
+            role="presentation"
             class="entry"
+            class.ready={round.allows(move_for_dot(round, tastes))}
             data-tip={describe(tastes)}
             transform="translate({across(tastes.hay)} {down(tastes.carrots)})"
+            on.click={on.move(move_for_dot(round, tastes))}
           >
+            // The whole square takes a click, since a dot is small for a finger.
+            <rect class.hunch={round.hunch == tastes} x="-7" y="-7" width="14" height="14" rx="2"/>
             <circle class={if @suspects.has(tastes) { "suspect" } else { "cleared" }} r="4.5"/>
             if round.has_peeked and @suspects.has(tastes) {
               <Warnings round={round} tastes={tastes}/>
@@ -46,6 +53,9 @@ pub view TasteMap(round: Round) {
   <p class="legend">
     <span>"Hay goes across, and carrots go up."</span>
     <span><i class="suspect"></i>"{@suspects.size} could be true."</span>
+    if round.hunch is some(hunch) and round.notebook.entries.has(hunch) {
+      <span><i class="hunch"></i>"Your hunch."</span>
+    }
     if round.notebook.entries.size > @suspects.size {
       <span>
         <i class="cleared"></i>

@@ -1,5 +1,5 @@
-import test_tabs { css }
-import ../playing { deal, open_fair_one, text_of }
+import test_tabs { css, wait }
+import ../playing { deal, leave_verdict, open_fair_one, text_of }
 
 with test_tabs
 
@@ -35,21 +35,14 @@ test "after the whole deck, there's only the pot to bank" {
   expect text_of(tab, ".purse strong") == "110" and tab.count(css(".hindsight")) == 0
 }
 
-test "a double click on Bank doesn't skip the verdict" {
-  set_time_limit(120s)
+// Where the next button appears depends on the width and the verdict's words, so this aims at it.
+test "a double click on Bank doesn't skip the verdict, even if it lands on the next button" {
   tab = open_fair_one()
-
-  // At this width, the next button appears where the top of Bank was.
-  tab.resize(540, 1000)
   deal(tab, "L")
-  pointer_y = tab.bounding_box("Bank the pot").y + 1.0
-  tab.point_at("Bank the pot", 50.0, 1.0)
-  for _ in 0..2 {
-    tab.pointer_down()
-    tab.pointer_up()
-  }
-
+  tab.click("Bank the pot")
+  wait(300ms)
+  tab.click("Meet Biscuit")
   expect tab.is_visible("Meet Biscuit") and text_of(tab, ".purse strong") == "2"
-  next = tab.bounding_box("Meet Biscuit")
-  expect next.y < pointer_y < next.y + next.height
+  leave_verdict(tab)
+  expect text_of(tab, ".stage h2") == "Biscuit is in no great hurry"
 }
