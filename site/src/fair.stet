@@ -91,10 +91,8 @@ pub fn Fair.finished_round(self, donkey: Donkey) -> Round? {
   if donkey == @donkey and @round.is_over() { @round } else { @earlier_rounds.get(Int(donkey)) }
 }
 
-pub fn Fair.purse(self) -> Int { @earlier_rounds.sum(winnings) + winnings(@round) }
-
-fn winnings(round: Round) -> Int {
-  if round.phase == :banked { round.pot } else { 0 }
+pub fn Fair.purse(self) -> Int {
+  @earlier_rounds.sum(round => round.winnings()) + @round.winnings()
 }
 
 pub fn Fair.allows(self, step: Step) -> Bool {
@@ -106,9 +104,15 @@ pub fn Fair.allows(self, step: Step) -> Bool {
 
 // A step that isn't allowed does nothing.
 pub fn Fair.play(edit self, step: Step) {
-  // Banking pays the pot into the purse once, and nothing else changes the purse.
-  claim @purse()
-    == old @purse() + if step == :move(:bank) and old @allows(step) { old @round.pot } else { 0 }
+  // Banking pays the pot into the purse once. A call pays double the pot if the hunch is the
+  // donkey's tastes, and otherwise half, rounded up. Nothing else changes the purse.
+  claim @purse() - old @purse() == match step {
+    _ if not old @allows(step) => 0
+    :move(:bank) => old @round.pot
+    :move(:call) if old @round.hunch == @round.revealed_tastes() => 2 * old @round.pot
+    :move(:call) => old @round.pot - old @round.pot / 2
+    else => 0
+  }
 
   // A move changes the round just as the round's own rules say, and the donkey stays.
   claim if step is :move(move) {

@@ -7,7 +7,7 @@ fn bank_one_card(edit fair: Fair) {
 
 // Random steps seldom get past the first donkey, so this chooses among those that are allowed.
 pub fn steps_to_the_end(number: FairNumber, seed: Int) -> List<Step> {
-  moves: List<Move> = [:draw, :peek, :place(:left), :place(:right), :bank, :clear_hunch]
+  moves: List<Move> = [:draw, :peek, :place(:left), :place(:right), :bank, :clear_hunch, :call]
   var fair = Fair(number), rng = random.new(seed)
   while not fair.is_over() {
     steps = moves.map(move => Step.move(move))

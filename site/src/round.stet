@@ -8,12 +8,18 @@ import ./stacks { Ears, Patience, Side, Stacks }
 pub type Stake = Int where it >= 1
 
 // To peek is to be shown the odds for the card in hand, which halves what that card pays. A hunch
-// is a set of tastes that the player is trying out.
-pub type Move = draw | peek | place(Side) | bank | choose_hunch(Tastes) | clear_hunch
+// is a set of tastes that the player is trying out, and to call is to bet the pot on it.
+pub type Move = draw | peek | place(Side) | bank | choose_hunch(Tastes) | clear_hunch | call
 pub Move is Json
 
 pub type Phase = between_cards | holding | banked | walked
 pub data Turn { card: Mix, side: Side, coins: Int }
+
+pub type Call = right | wrong
+
+pub fn Call.pays(self, pot: Int) -> Int {
+  if self == :right { 2 * pot } else { (pot + 1) / 2 }
+}
 
 // The tastes and the deck are private, so no other file can learn them until the round is over.
 pub type Round {
@@ -29,6 +35,7 @@ pub type Round {
   pub readonly has_peeked: Bool = false,
   pub readonly hunch: Tastes? = none,
   pub readonly has_just_lost_hunch: Bool = false,
+  pub readonly call: Call? = none,
 }
   // The donkey has walked exactly when the difference exceeds its patience.
   claim (@phase == :walked)
@@ -49,6 +56,10 @@ pub type Round {
   // A hunch explains all that the donkey has done, unless that was to walk.
   claim if @hunch is some(hunch) and @phase != :walked { @notebook.is_suspect(hunch, @patience) }
   claim if @has_just_lost_hunch { @hunch is none and @phase == :between_cards }
+  // A call ends the round, and is right exactly when the hunch is the donkey's tastes.
+  claim if @call is some(call) {
+    @phase == :banked and @hunch is not none and (call == :right) == (@hunch == @tastes)
+  }
 
 pub fn Round.new(tastes: Tastes, take deck: List<Mix>, patience: Patience, stake: Stake) -> Round {
   claim result.tastes == tastes and result.deck == old deck
@@ -161,16 +172,35 @@ pub fn Round.pay(self) -> Int {
   if @has_peeked { full / 2 } else { full }
 }
 
+// What the round has put in the purse.
+pub fn Round.winnings(self) -> Int {
+  claim if @phase != :banked {
+    result == 0
+  } else if @call is none {
+    result == @pot
+  } else if @hunch == @tastes {
+    result == 2 * @pot
+  } else {
+    2 * result == @pot or 2 * result == @pot + 1
+  }
+
+  if @phase != :banked { return 0 }
+  @call?.pays(@pot) else @pot
+}
+
 pub fn Round.allows(self, move: Move) -> Bool {
   match move {
     :draw => @phase == :between_cards and @turns.size < @deck.size
     :peek => @phase == :holding and not @has_peeked
     :place(_) => @phase == :holding
-    :bank => @phase == :between_cards and @pot > 0
+    :bank => @can_bank()
+    :call => @can_bank() and @hunch is not none
     :choose_hunch(tastes) => @can_choose_hunch() and @notebook.is_suspect(tastes, @patience)
     :clear_hunch => @phase == :between_cards and @hunch is not none
   }
 }
+
+fn Round.can_bank(self) -> Bool { @phase == :between_cards and @pot > 0 }
 
 // Trying one hunch after another on the card in hand would be a free peek.
 fn Round.can_choose_hunch(self) -> Bool {
@@ -223,7 +253,17 @@ pub fn Round.play(edit self, move: Move) {
 
   // Nothing is drawn or banked unless the player asks, and an empty pot is never banked.
   claim if @phase == :holding and old @phase != :holding { move == :draw }
-  claim if @phase == :banked and old @phase != :banked { move == :bank and @pot > 0 }
+  claim if @phase == :banked and old @phase != :banked { move is :bank | :call and @pot > 0 }
+
+  // A call is made just when it's asked for with a hunch, and the pot could have been banked.
+  claim if not old @is_over() {
+    (@call is not none) == (move == :call and old @allows(:bank) and old @hunch is not none)
+  }
+
+  // Nobody who keeps a right hunch has it taken away, or loses by calling it.
+  claim if old @hunch == @tastes and move is not :choose_hunch(_) | :clear_hunch {
+    @hunch == @tastes and @call != :wrong
+  }
 
   // Only a solid dot can be chosen, and with a card in hand only if there's no hunch yet. A hunch
   // is cleared on request between cards, or when the donkey stays and it's no longer a solid dot.
@@ -252,6 +292,10 @@ pub fn Round.play(edit self, move: Move) {
     :bank => @phase = :banked
     :choose_hunch(tastes) => @hunch = tastes
     :clear_hunch => @hunch = none
+    :call => {
+      @phase = :banked
+      @call = if @hunch == @tastes { :right } else { :wrong }
+    }
   }
 }
 

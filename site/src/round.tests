@@ -84,3 +84,23 @@ test "a walk leaves the hunch as it was, and then nothing changes it" {
   round.play(each(Move.choose_hunch(tastes), Move.clear_hunch))
   expect round.phase == :walked and round.hunch == mild and not round.has_just_lost_hunch
 }
+
+test "a call banks double if all three tastes are right, and otherwise half, rounded up" {
+  (hunch, winnings) = each(
+    (tastes, 10),
+    (Tastes { ..tastes, hay: 0 }, 3),
+    (Tastes { ..tastes, carrots: 2 }, 3),
+    (Tastes { ..tastes, thistles: -1 }, 3),
+  )
+  opening: List<Move> = [:draw, :peek, :place(:left), :choose_hunch(hunch)]
+  called = after(opening + [Move.call, :call, :bank])
+  expect called.is_over() and called.pot == 5 and called.winnings() == winnings
+  expect after(opening + [Move.bank, :call]).winnings() == 5
+}
+
+test "a call needs a hunch, a pot, and no card in hand" {
+  expect not after([:draw, :place(:left)]).allows(:call)
+  expect not after([:choose_hunch(tastes)]).allows(:call)
+  expect not after([:choose_hunch(tastes), :draw, :place(:left), :draw]).allows(:call)
+  expect after([:choose_hunch(tastes), :draw, :place(:left)]).allows(:call)
+}

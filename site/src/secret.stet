@@ -20,15 +20,16 @@ pub proof fn rounds_start_alike(
     .looks_like(Round(tastes.1, decks.1, patience, stake))
 }
 
-// A move tells the player nothing but the card that's drawn, the ears, and whether the donkey
-// walks.
+// A move tells the player nothing but the card that's drawn, the ears, whether the donkey walks,
+// and whether a call is right, which ends the round.
 pub proof fn rounds_stay_alike(first: Round, second: Round, move: Move) {
   require first.looks_like(second)
 
   claim if played(first, move) returns one and played(second, move) returns other {
     if one.card_in_hand() == other.card_in_hand()
         and one.ears() == other.ears()
-        and (one.phase == :walked) == (other.phase == :walked) {
+        and (one.phase == :walked) == (other.phase == :walked)
+        and (one.call == :right) == (other.call == :right) {
       one.looks_like(other)
     }
   }

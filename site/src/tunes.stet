@@ -22,6 +22,7 @@ pub fn tune_for(move: Move, round: Round) -> List<Note> {
     :choose_hunch(_) | :clear_hunch => [chime(12, 0.05)]
     :place(_) if round.phase == :walked => [hee, haw, hee, haw]
     :place(_) => [chime(scale[round.turns.size - 1], 0.35)]
-    :bank => scale[..round.turns.size].map(step => chime(step, 0.07)) + [chime(24, 0.4)]
+    :call if round.call == :wrong => [chime(7, 0.15), chime(4, 0.15), chime(0, 0.4)]
+    :bank | :call => scale[..round.turns.size].map(step => chime(step, 0.07)) + [chime(24, 0.4)]
   }
 }
