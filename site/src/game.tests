@@ -79,7 +79,7 @@ fn diary_after(number: FairNumber, steps: [Step]) -> Text {
 
 test "a move that's chosen from an out-of-date screen only brings the screen up to date" {
   set_time_limit(120s)
-  seed = each(0..21)
+  seed = each(0..24)
   var rng = random.new(seed)
   steps = steps_to_the_end(1, seed)
   shown = rng.below(steps.size)
@@ -88,7 +88,7 @@ test "a move that's chosen from an out-of-date screen only brings the screen up 
   tab.store(:unsent, "diary", diary_after(1, steps[..shown]))
   tab.store(:unsent, "diary", latest, is_heard: false)
 
-  keys = ["d", "p", "left", "right", "b", "n", "h"]
+  keys = ["d", "p", "left", "right", "b", "n", "h", "c"]
   tab.press(keys[seed % keys.size])
   expect tab.stored(:unsent, "diary") == latest
   caught_up = tab.screen()
@@ -136,6 +136,16 @@ test "a diary from an earlier version of the page is carried over, just once" {
   tab.reload()
   expect tab.address() == "/?fair=2" and text_of(tab, ".pot text") == "2"
   expect text_of(tab, ".best") == "Your best: 70 coins"
+}
+
+test "a diary from before there were hunches keeps its purse and best score, with no warning" {
+  one_card = `{"move":"draw"},{"move":{"place":"left"}},{"move":"bank"}`
+  steps = List.filled(5, one_card).join(`,"next_donkey",`)
+  tab = open_fair_one()
+  tab.store(:unsent, "diary", "\{\"fairs\":[\{\"number\":1,\"steps\":[{steps}]}],\"best\":38}")
+  tab.reload()
+  expect text_of(tab, ".purse strong, .best") == "38 | Your best: 38 coins"
+  expect tab.count(css(".toast")) == 0
 }
 
 test "the best score outlasts its fair" {

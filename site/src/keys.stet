@@ -12,6 +12,7 @@ pub const commands: List<Command<Shortcut>> = [
   Command { id: :move(:peek), label: "Peek at the odds", keys: "p" },
   Command { id: :next_hunch, label: "Try the next hunch", keys: "h" },
   Command { id: :move(:bank), label: "Bank the pot", keys: "b" },
+  Command { id: :move(:call), label: "Call your hunch", keys: "c" },
   Command { id: :go_on, label: "Meet the next donkey", keys: "n" },
   Command { id: :help, label: "Show this help", keys: "?" },
 ]

@@ -19,8 +19,8 @@ pub fn open_fair(number: Int, browser: Str = "tab") -> BrowserTab {
 
 pub fn open_fair_one(browser: Str = "tab") -> BrowserTab { open_fair(1, browser: browser) }
 
-// The deck, Add left, Add right, Bank the pot and Next hunch.
-pub const controls = ".deck, .side-button, .bank, .next-hunch"
+// The deck, Add left, Add right, Bank the pot, Call it and Next hunch.
+pub const controls = ".deck, .side-button, .bank, .call, .next-hunch"
 
 // Draws a card for each letter, and adds it to the left for an L or the right for an R.
 pub fn deal(tab: BrowserTab, sides: Str) {

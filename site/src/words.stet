@@ -1,7 +1,7 @@
 // The phrases and sentences in which the page describes a round.
 import ./donkeys { Donkey }
 import ./food { Food, Mix, Tastes }
-import ./round { Round }
+import ./round { Call, Round }
 import ./stacks { Ears, Side }
 
 pub table posture(ears: Ears) -> Str {
@@ -19,6 +19,7 @@ pub fn status(donkey: Donkey, round: Round) -> Text {
     :between_cards if round.allows(:draw) => bank_or_draw(round.ears())
     :between_cards => whole_deck(donkey)
     :holding => which_side(round.ears())
+    :banked if round.call is some(call) => "You called {call.name}, banked {coins(round.winnings())}, and left {donkey.title} thinking it over."
     :banked => "You banked {coins(round.pot)}, and {donkey.title} is still thinking it over."
     :walked => "Hee-haw! {donkey.title} chose the {round.ears().name} stack, and you lost a pot of {coins(round.turns.sum(turn => turn.coins))}."
   }
@@ -66,7 +67,18 @@ pub fn hindsight(round: Round, tastes: Tastes, card: Mix) -> Text {
 }
 
 pub fn outcome(round: Round) -> Text {
-  if round.phase == :walked { "lost on card {round.turns.size}" } else { "banked {round.pot}" }
+  if round.phase == :walked { return "lost on card {round.turns.size}" }
+  banked = "banked {round.winnings()}"
+  if round.call is some(call) { "called {call.name}, {banked}" } else { banked }
+}
+
+// The number of solid dots, and then what a call would bank if it were right and if it were wrong.
+pub fn offer(round: Round) -> Text {
+  "1 in {round.suspects().size}: {Call.right.pays(round.pot)} or {Call.wrong.pays(round.pot)}"
+}
+
+pub fn effect(call: Call, pot: Int) -> Text {
+  "{if call == :right { "doubled" } else { "halved" }} a pot of {pot}"
 }
 
 pub fn taste_range(suspects: [Tastes], food: Food) -> Text {

@@ -33,6 +33,11 @@ pub view Help() {
         "Pick it again to clear it. You can’t change or clear a hunch with a card in hand."
       </li>
       <li>
+        <strong>"Call it, instead of banking. "</strong>
+        "If your hunch has all three tastes right, you bank double the pot, and otherwise half, rounded up. "
+        "“1 in 11: 12 or 3” means that there are 11 solid dots, and you’d bank 12 if right or 3 if wrong."
+      </li>
+      <li>
         <strong>"Beat Buridan over five donkeys. "</strong>
         "The old philosopher gets the same cards as you, but he peeks at every one."
       </li>

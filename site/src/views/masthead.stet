@@ -13,7 +13,7 @@ pub view Masthead() {
           <span>{donkey.title}</span>
           match game.current.finished_round(donkey) {
             some(round) if round.phase == :walked => <strong class="lost">"walked"</strong>
-            some(round) => <strong class="won">"+{round.pot}"</strong>
+            some(round) => <strong class="won">"+{round.winnings()}"</strong>
             none => <strong>"pays ×{donkey.stake}"</strong>
           }
         </li>

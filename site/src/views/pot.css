@@ -4,8 +4,13 @@ circle { fill: var(--gold); stroke: #a87a16; stroke-width: 2; animation: drop 0.
 .clay { fill: #b5532f; stroke: #5c2815; stroke-width: 2 }
 text { fill: #fff; font-size: 27px; font-weight: 800; text-anchor: middle; transform-origin: 0 38px; animation: swell 0.5s }
 
-/* The look would squeeze a pressed button, and this one has to hold still. */
-.bank:active { scale: none }
+/* The look would squeeze a pressed button, and these have to hold still. */
+.bank:active, .call:active { scale: none }
+
+.calling { display: grid; grid-template: auto 1.15rem / minmax(0, 1fr); gap: 0.35rem; justify-items: center }
+.call { width: 6.8rem; border: 0; background: var(--hunch); box-shadow: 0 3px 0 #6f94b8; color: var(--ink); font-weight: 700 }
+.call:hover { background: #eaf4fd }
+.offer { margin: 0; color: var(--hunch); font-size: 0.8rem; font-weight: 700; line-height: 1.15rem; white-space: nowrap }
 
 .ladder { display: grid; grid-auto-flow: column; grid-auto-columns: minmax(0, 1fr); gap: 3px; margin: 0; padding: 0; list-style: none }
 
@@ -29,4 +34,5 @@ li[aria-current] { box-shadow: inset 0 0 0 2px var(--gold); color: var(--gold) }
 
 @container (width < 36rem) {
   svg { width: 5rem }
+  .calling { grid-template: auto / subgrid; gap: normal; align-items: center }
 }

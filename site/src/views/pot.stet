@@ -1,6 +1,8 @@
-// The coins at stake: the pot with its Bank button, and the ladder of what each card pays.
+// The coins at stake: the pot with its Bank button, the call, and the ladder of what each card
+// pays.
 import ../cards { card_sizes }
 import ../game
+import ../words { offer }
 
 // Where the coins lie in the pot. Each balanced turn adds one.
 const coin_spots = [
@@ -25,6 +27,22 @@ pub view Pot() {
     >
       "Bank the pot"
     </button>
+  </div>
+}
+
+pub view CallButton() {
+  <div class="calling">
+    <button
+      class="call"
+      aria-describedby="offer"
+      aria-disabled={not game.round.allows(:call)}
+      on.click={game.play(:move(:call))}
+    >
+      "Call it"
+    </button>
+    <p id="offer" class="offer">
+      if game.round.allows(:call) { {offer(game.round)} }
+    </p>
   </div>
 }
 

@@ -33,7 +33,8 @@ h2 small { color: var(--faint-ink); font-size: 0.9rem; font-style: italic; font-
 
 @container (width < 36rem) {
   .status-line { min-height: 2lh; font-size: 0.9rem }
-  .controls { grid-template: 3.75rem auto 8.5rem / repeat(2, minmax(0, 1fr)) }
+  .controls { grid-template: 3.75rem auto 8.5rem 2.25rem / repeat(2, minmax(0, 1fr)) }
   .controls :global(.hunch-slip) { grid-area: 1 / 1 / 2 / 3 }
   .controls :global(.dealing) { grid-area: 2 / 1 / 3 / 3 }
+  .controls :global(.calling) { grid-area: 4 / 1 / 5 / 3 }
 }

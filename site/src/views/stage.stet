@@ -5,7 +5,7 @@ import ./advice { Advice }
 import ./crib { Crib }
 import ./dealing { Dealing }
 import ./hunch_slip { HunchSlip }
-import ./pot { Ladder, Pot }
+import ./pot { CallButton, Ladder, Pot }
 import ./scene { Scene }
 import ./verdict { Verdict }
 
@@ -25,7 +25,7 @@ pub view Stage() {
       if game.round.revealed_tastes() is some(tastes) {
         <Verdict tastes={tastes}/>
       } else {
-        <div class="controls"><Pot/><Dealing/><Advice/><HunchSlip/></div>
+        <div class="controls"><Pot/><Dealing/><Advice/><CallButton/><HunchSlip/></div>
       }
       <Ladder/>
     </div>

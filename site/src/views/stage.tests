@@ -6,7 +6,7 @@ with test_tabs
 fn expect_controls_at(tab: BrowserTab, start: [BoundingBox]) {
   wait(500ms)
   boxes = tab.bounding_boxes(css(controls))
-  expect boxes.size == 5
+  expect boxes.size == 6
   for index, box in boxes {
     was = start[index]
     expect (box.x - was.x).abs() <= 1.0 and (box.width - was.width).abs() <= 1.0
@@ -37,9 +37,11 @@ test "the controls keep their places through ten cards, a peek and hunches" {
 test "at 1366 by 768 the whole stage shows without scrolling" {
   set_time_limit(120s)
   tab = open_fair_one()
+  tab.set_frame_rate(4)
   tab.resize(1366, 768)
-  for key in ["h", "d", "p", "left", "b"] {
+  for key in ["h", "d", "p", "left", each("b", "c")] {
     tab.press(key)
+    wait(1s)
     stage = tab.bounding_box(css(".stage"))
     expect stage.y >= 0.0 and stage.y + stage.height <= 768.0
   }
@@ -50,12 +52,12 @@ test "no control moves for a pointer that rests on it or presses it, or a card t
   tab = open_fair_one()
   tab.set_frame_rate(4)
   start = tab.bounding_boxes(css(controls))
-  for button in [".next-hunch", ".deck", ".to-left", ".deck", ".to-right", ".bank"] {
+  for button in [".next-hunch", ".deck", ".to-left", ".deck", ".to-right", ".call", ".bank"] {
     tab.hover(css(button))
     expect_controls_at(tab, start)
     tab.pointer_down()
     expect_controls_at(tab, start)
-    if button == ".bank" { tab.point_at(css(".commentary"), 0.0, 0.0) }
+    if button is ".call" | ".bank" { tab.point_at(css(".commentary"), 0.0, 0.0) }
     tab.pointer_up()
   }
 

@@ -1,7 +1,7 @@
 // The end of a round, when the donkey's secret comes out.
 import ../food { Food, Tastes }
 import ../game
-import ../words { hindsight, number, outcome, signed }
+import ../words { effect, hindsight, number, outcome, signed }
 import ./food_art { FoodIcon }
 import ./trail { Trail }
 
@@ -11,15 +11,13 @@ pub view Verdict(tastes: Tastes) {
   <section class="verdict">
     <div class="secret">
       <h3>"{game.donkey.title}’s secret tastes"</h3>
-      <ul>
-        for food in Food.all {
-          <li>
-            <FoodIcon food={food}/>
-            <span class="sr-only">"{food.title} "</span>
-            {signed(tastes.for_food(food))}
-          </li>
-        }
-      </ul>
+      <TasteList tastes={tastes}/>
+      if game.round.call is some(call) and game.round.hunch is some(hunch) {
+        <div class="your-call">
+          <h3>"Your call " <small>{effect(call, game.round.pot)}</small></h3>
+          <TasteList tastes={hunch}/>
+        </div>
+      }
       <p class="sums">
         "Left was worth {number(tastes.worth(@stacks.left))} and right {number(tastes.worth(@stacks.right))}. "
         "That’s {@stacks.difference(tastes).abs()} apart, against a patience of {game.round.patience}."
@@ -31,6 +29,18 @@ pub view Verdict(tastes: Tastes) {
     <Trail round={game.round} tastes={tastes}/>
     <Onward/>
   </section>
+}
+
+view TasteList(tastes: Tastes) {
+  <ul>
+    for food in Food.all {
+      <li>
+        <FoodIcon food={food}/>
+        <span class="sr-only">"{food.title} "</span>
+        {signed(tastes.for_food(food))}
+      </li>
+    }
+  </ul>
 }
 
 view Onward() {
