@@ -57,10 +57,16 @@ pub fn middle_of(tab: BrowserTab, selector: Str) -> F64 {
 // In fair 1 these bank 110, 60, 36 and 150, and then Duchess walks.
 pub const winning_sides: List<Text> = ["LLLLRLRRRL", "LLLLL", "LRL", "LLLLR", "LLR"]
 
-// Plays each donkey's cards, banks if it's still there, and opens the results.
-pub fn play_fair(tab: BrowserTab, rounds: [Text]) {
-  for sides in rounds {
+// Plays each donkey's cards, banks if it's still there, and opens the results. In as many rounds as
+// `calls` says, from the first, it calls the first solid dot instead.
+pub fn play_fair(tab: BrowserTab, rounds: [Text], calls: Int = 0) {
+  for index, sides in rounds {
     deal(tab, sides)
+    if index < calls {
+      tab.click("Next hunch")
+      tab.click("Call it")
+    }
+
     if tab.is_visible("Bank the pot") { tab.click("Bank the pot") }
     leave_verdict(tab)
   }

@@ -39,7 +39,8 @@ pub view Help() {
       </li>
       <li>
         <strong>"Beat Buridan over five donkeys. "</strong>
-        "The old philosopher gets the same cards as you, but he peeks at every one."
+        "The old philosopher gets the same cards as you, but he peeks at every one. "
+        "He calls instead of banking when just one or two solid dots are left."
       </li>
     </ol>
     <details class="wide-only">

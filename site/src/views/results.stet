@@ -22,7 +22,7 @@ fn placing(yours: Int, his: Int) -> Placing {
 
 pub view Results() {
   live yours = game.current.purse()
-  live his = game.rival_rounds.sum(round => round.pot)
+  live his = game.rival_rounds.sum(round => round.winnings())
   live result = placing(@yours, @his)
 
   <dialog.Dialog aria-label="Results" on.close={game.close_sheet()}>

@@ -1,6 +1,8 @@
 import test_tabs { css }
 import ../buridan { first_pot }
-import ../playing { deal, leave_verdict, open_fair_one, play_fair, text_of, winning_sides }
+import ../playing {
+  deal, leave_verdict, open_fair, open_fair_one, play_fair, text_of, winning_sides,
+}
 
 with test_tabs
 
@@ -13,11 +15,23 @@ test "Buridan's round is told only once the player's is over" {
   tab.click("Bank the pot")
   expect text_of(tab, ".rival") == "Your rival, Buridan, banked 28 with the same cards."
   expect text_of(tab, ".standing") == "You 2 · Buridan 28"
+  expect tab.count(css(".his-call")) == 0
 
   leave_verdict(tab)
   deal(tab, "L")
   tab.click("Bank the pot")
-  expect text_of(tab, ".standing") == "You 6 · Buridan 100"
+  expect text_of(tab, ".rival, .his-call")
+    == "Your rival, Buridan, called right, banked 144 with the same cards. | His call (−1, +1, +2) doubled a pot of 72."
+  expect text_of(tab, ".standing") == "You 6 · Buridan 172"
+}
+
+test "Buridan's wrong call is told, and counts for half" {
+  tab = open_fair(4)
+  deal(tab, "L")
+  tab.click("Bank the pot")
+  expect text_of(tab, ".rival, .his-call")
+    == "Your rival, Buridan, called wrong, banked 28 with the same cards. | His call (−2, +2, 0) halved a pot of 55."
+  expect text_of(tab, ".standing") == "You 2 · Buridan 28"
 }
 
 test "Buridan plays a new fair's own cards" {
@@ -34,13 +48,13 @@ test "Buridan plays a new fair's own cards" {
 test "a bold fair beats Buridan, and the results list each round" {
   set_time_limit(120s)
   tab = open_fair_one()
-  play_fair(tab, winning_sides)
+  play_fair(tab, winning_sides, calls: 1)
   expect tab.is_visible("You beat Buridan!")
-  expect text_of(tab, ".totals") == "You banked 356 coins to his 240, on the same cards."
+  expect text_of(tab, ".totals") == "You banked 466 coins to his 452, on the same cards."
   expect text_of(tab, "tbody td:nth-child(2)")
-    == "banked 110 | banked 60 | banked 36 | banked 150 | lost on card 3"
+    == "called right, banked 220 | banked 60 | banked 36 | banked 150 | lost on card 3"
   expect text_of(tab, "tbody td:nth-child(3)")
-    == "banked 28 | banked 72 | lost on card 4 | banked 140 | lost on card 3"
+    == "banked 28 | called right, banked 144 | lost on card 4 | called right, banked 280 | lost on card 3"
 }
 
 test "a timid fair loses to Buridan, and another starts afresh" {
@@ -55,7 +69,7 @@ test "a timid fair loses to Buridan, and another starts afresh" {
 test "Buridan's scores aren't cut off on a phone" {
   set_time_limit(120s)
   tab = open_fair_one()
-  tab.resize(360, 700)
-  play_fair(tab, winning_sides)
+  tab.resize(each(320, 360), 700)
+  play_fair(tab, winning_sides, calls: 1)
   expect tab.bounding_box(css("table")).width <= tab.bounding_box(css(".results")).width
 }

@@ -27,6 +27,7 @@ li {
   font-weight: 700;
 }
 
+.his-call span { white-space: nowrap }
 .your-call { display: grid; gap: 0.4rem }
 .your-call li { background: var(--hunch) }
 h3 small { color: inherit; font: 400 0.85rem var(--font-sans) }

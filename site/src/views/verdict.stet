@@ -46,7 +46,8 @@ view TasteList(tastes: Tastes) {
 view Onward() {
   var is_ready = false
   live index = Int(game.donkey)
-  live his_total = game.rival_rounds[..@index + 1].sum(round => round.pot)
+  live his_round = game.rival_rounds[@index]
+  live his_total = game.rival_rounds[..@index + 1].sum(round => round.winnings())
 
   // The button can appear under the pointer, and a double click or tap mustn't skip the verdict.
   task get_ready {
@@ -56,8 +57,12 @@ view Onward() {
 
   <div class="onward">
     <p class="rival">
-      "Your rival, Buridan, {outcome(game.rival_rounds[@index])} with the same cards."
+      "Your rival, Buridan, {outcome(@his_round)} with the same cards."
     </p>
+    if @his_round.call is some(call) and @his_round.hunch is some(hunch) {
+      values = Food.all.map(food => signed(hunch.for_food(food))).join(", ")
+      <p class="his-call">"His call " <span>"({values})"</span> " {effect(call, @his_round.pot)}."</p>
+    }
     <strong class="standing">"You {game.current.purse()} · Buridan {@his_total}"</strong>
     <button class="gold" on.click={if @is_ready { game.go_on() }}>
       if game.donkey.next() is some(next) { "Meet {next.title}" } else { "See the results" }
