@@ -56,12 +56,12 @@ view Onward() {
   }
 
   <div class="onward">
-    <p class="rival">
-      "Your rival, Buridan, {outcome(@his_round)} with the same cards."
-    </p>
+    <p class="rival">"Your rival, Buridan, {outcome(@his_round)} with the same cards."</p>
     if @his_round.call is some(call) and @his_round.hunch is some(hunch) {
       values = Food.all.map(food => signed(hunch.for_food(food))).join(", ")
-      <p class="his-call">"His call " <span>"({values})"</span> " {effect(call, @his_round.pot)}."</p>
+      <p class="his-call">
+        "His call " <span>"({values})"</span> " {effect(call, @his_round.pot)}."
+      </p>
     }
     <strong class="standing">"You {game.current.purse()} · Buridan {@his_total}"</strong>
     <button class="gold" on.click={if @is_ready { game.go_on() }}>

@@ -14,6 +14,17 @@ test "the trail plots each difference, and the last lies outside the patience" {
   expect tab.attribute(css(".trail .too-far"), "transform") == "translate(-90 136)"
 }
 
+test "the trail has a title, and each red edge is labeled with the donkey's patience" {
+  tab = open_fair_one()
+  deal(tab, "LLLLRRRL")
+  expect text_of(tab, "figcaption") == "How far apart, card by card"
+  expect text_of(tab, `.trail .patience:is([x="-48"], [x="48"])`) == "patience 7 | patience 7"
+  leave_verdict(tab)
+  deal(tab, "L")
+  tab.click("Bank the pot")
+  expect text_of(tab, ".trail .patience") == "patience 6 | patience 6"
+}
+
 test "banking shows what the next card would have done" {
   (sides, sentence) = each(
     ("L", "The next card (1 hay, 1 thistle) was safe on either side."),
