@@ -64,6 +64,10 @@ report(async () => {
   await checkAfter(["?"]);
   (await find("dialog[open] button")).click();
   await nextFrame();
-  for (let round = 0; round < 5; round++) await checkAfter(["d", "p", "ArrowLeft", "b", "n"]);
+  // Clover's first hunch is ruled out, and the last would walk if the fourth card went left.
+  await checkAfter(["h", "d", "ArrowLeft", "d", "ArrowLeft", "h", "h", "d", "ArrowLeft", "d"]);
+  await find(".walks");
+  await checkAfter(["ArrowRight", "h", "c", "n"]);
+  for (let round = 1; round < 5; round++) await checkAfter(["d", "p", "ArrowLeft", "b", "n"]);
 });
 </script>

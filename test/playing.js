@@ -21,12 +21,17 @@ export async function openFair(number) {
   const markup = () =>
     frame.contentDocument.documentElement.outerHTML.replace(`Fair no. ${number}`, "");
 
-  // Every move changes the page, so a key that does nothing ends in chromium.py's time limit.
-  async function press(key) {
+  // This waits for the page to change, so an event that does nothing ends in chromium.py's time limit.
+  async function send(target, event) {
     const before = markup();
-    page().dispatchEvent(new frame.contentWindow.KeyboardEvent("keydown", { key, bubbles: true }));
+    target.dispatchEvent(event);
     do await nextFrame(); while (markup() === before);
   }
+
+  const press = key => send(page(), new frame.contentWindow.KeyboardEvent("keydown", { key, bubbles: true }));
+
+  const click = selector =>
+    send(page().querySelector(selector), new frame.contentWindow.MouseEvent("click", { bubbles: true }));
 
   // Waits until the page has such an element.
   async function find(selector) {
@@ -35,7 +40,7 @@ export async function openFair(number) {
   }
 
   do await nextFrame(); while (!page());
-  return { frame, markup, press, find, close: () => frame.remove() };
+  return { frame, markup, press, click, find, close: () => frame.remove() };
 }
 
 // Posts what went wrong, or nothing if all went well.

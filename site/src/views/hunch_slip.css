@@ -36,7 +36,7 @@ p { margin: 0 }
 
 @container (width < 36rem) {
   .hunch-slip { grid-template-columns: minmax(0, 1fr) 3.5rem; column-gap: 0 }
-  .figures { font-size: clamp(0.7rem, 3.9cqw, 0.85rem) }
+  .figures { font-size: clamp(0.7rem, 3.6cqw, 0.85rem) }
   .next-hunch { font-size: 0.85rem }
 }
 

@@ -2,7 +2,7 @@
 h2, p { margin: 0; text-align: center }
 h2 { font-size: 1.6rem }
 footer { display: flex; flex-wrap: wrap; gap: 0.6rem; justify-content: center; margin-top: 0.4rem }
-.results :global(:is(th, td)) { height: auto; padding: 0.45rem min(0.7rem, 1.5vw); white-space: normal }
+.results :global(:is(th, td)) { height: auto; padding: 0.45rem min(0.7rem, 1.5vw); font-size: min(1em, 3.7vw); white-space: normal }
 
 .rosette { width: 5.5rem; margin: auto; stroke: var(--ink); stroke-width: 1.5; stroke-linejoin: round; animation: pin 0.7s cubic-bezier(0.3, 1.6, 0.5, 1) }
 .won { fill: #d1432b }

@@ -24,7 +24,9 @@ pub view Trail(round: Round, tastes: Tastes) {
       // The labels keep apart, however close a long walk has squeezed the edges.
       for direction in [-1, 1] {
         <path class="edge" d="M{direction * @edge} -4V159"/>
-        <text class="patience" x={direction * max(@edge, 34)} y="170">"patience {round.patience}"</text>
+        <text class="patience" x={direction * max(@edge, 34)} y="170">
+          "patience {round.patience}"
+        </text>
       }
       for index, difference in @differences key index {
         from = if index == 0 { 0 } else { 90 * @differences[index - 1] / @reach }
