@@ -1,6 +1,7 @@
 // The odds that the donkey stays. They come from the notebook, and never from the true tastes.
 import ./cards { card_sizes, cards_of_size }
 import ./food { Mix, Tastes }
+import ./hunch { outlook }
 import ./round { Round }
 import ./stacks { Patience, Side, Stacks }
 
@@ -71,6 +72,15 @@ pub proof fn certain_odds_come_true(before: Round, side: Side) {
     if would_walk(before, side) returns walked {
       percent = odds_for(before, card, side).percent()
       if walked { percent < 100 } else { percent > 0 }
+    }
+  }
+}
+
+// A hunch that's right says "walks" for just the sides on which the donkey does.
+pub proof fn a_right_hunch_comes_true(before: Round, side: Side) {
+  claim if before.card_in_hand() is some(card) and before.hunch is some(hunch) {
+    if before.has_right_hunch() and would_walk(before, side) returns walked {
+      outlook(before, hunch, card, side).walks == walked
     }
   }
 }

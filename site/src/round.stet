@@ -114,6 +114,8 @@ pub spec fn Round.is_same_but_for_hunch(self, other: Round) -> Bool {
   })
 }
 
+pub spec fn Round.has_right_hunch(self) -> Bool { @hunch == @tastes }
+
 pub spec fn Round.after(self, move: Move) -> Round {
   var round = self
   round.play(move)

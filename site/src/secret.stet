@@ -3,6 +3,7 @@
 import ./buridan
 import ./donkeys { Donkey }
 import ./food { Mix, Tastes }
+import ./hunch { move_for_dot, next_hunch, outlook }
 import ./odds { odds_for, odds_for_next_card, safer_side }
 import ./round { Move, Round, Stake }
 import ./stacks { Patience, Side }
@@ -60,6 +61,30 @@ pub proof fn odds_are_alike(first: Round, second: Round, card: Mix) {
 pub proof fn forecasts_are_alike(first: Round, second: Round) {
   require first.looks_like(second)
   claim odds_for_next_card(first) == odds_for_next_card(second)
+}
+
+// The rounds have the same hunch, which may be right in one and wrong in the other.
+pub proof fn hunches_are_alike(first: Round, second: Round, tastes: Tastes, card: Mix, side: Side) {
+  require first.looks_like(second)
+  claim next_hunch(first) == next_hunch(second)
+  claim move_for_dot(first, tastes) == move_for_dot(second, tastes)
+  claim outlook(first, tastes, card, side) == outlook(second, tastes, card, side)
+  claim words.offer(first) == words.offer(second)
+}
+
+// Whatever the hunch, any other move but a call has the same effect, and leaves the same to be
+// seen.
+pub proof fn a_hunch_changes_nothing_else(first: Round, second: Round, move: Move, card: Mix) {
+  require first.is_same_but_for_hunch(second)
+  claim first.card_in_hand() == second.card_in_hand() and first.ears() == second.ears()
+  claim first.suspects() == second.suspects() and first.winnings() == second.winnings()
+  claim every side: Side { odds_for(first, card, side) == odds_for(second, card, side) }
+  claim odds_for_next_card(first) == odds_for_next_card(second)
+  claim if move != :call
+      and played(first, move) returns one
+      and played(second, move) returns other {
+    one.is_same_but_for_hunch(other)
+  }
 }
 
 pub proof fn buridan_chooses_alike(first: Round, second: Round) {
