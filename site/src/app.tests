@@ -130,7 +130,14 @@ test "on the narrowest phone, no screen's text or buttons run past its edge" {
   tab.click("Bank the pot")
   expect_text_within(tab, ".stage")
   leave_verdict(tab)
-  play_fair(tab, winning_sides[1..])
+  deal(tab, winning_sides[1])
+  for button in ["Next hunch", "Call it"] {
+    tab.click(button)
+    expect_text_within(tab, ".stage")
+  }
+
+  leave_verdict(tab)
+  play_fair(tab, winning_sides[2..])
   expect_text_within(tab, ".results")
 }
 

@@ -1,5 +1,6 @@
 import ./food { Tastes }
 import ./hunch { next_hunch }
+import ./round { true_tastes }
 
 fn bank_one_card(edit fair: Fair) {
   for move in [Move.draw, Move.place(:left), Move.bank] { fair.play(:move(move)) }
@@ -92,4 +93,35 @@ pub fn model_differences(round: Round, tastes: Tastes) -> List<Int> {
   }
 
   differences
+}
+
+// Whether a donkey with these tastes would have leaned as the real one did, and stayed throughout.
+fn model_is_solid(round: Round, tastes: Tastes) -> Bool {
+  gaps = model_differences(round, tastes)
+  leans = model_differences(round, true_tastes(round)).map(gap => gap.clamp(-1, 1))
+  gaps.map(gap => gap.clamp(-1, 1)) == leans and gaps.all(gap => gap.abs() <= round.patience)
+}
+
+test "a whole fair's hunches and purse match a plain model" (number: FairNumber, seed: Int) {
+  var fair = Fair(number), hunch: Tastes? = none, purse = 0
+  for step in steps_to_the_end(number, seed) {
+    pot = fair.round.pot
+    fair.play(step)
+    match step {
+      :move(:choose_hunch(tastes)) => hunch = tastes
+      :move(:clear_hunch) | :next_donkey => hunch = none
+      :move(:place(_)) if hunch is some(tastes) and not fair.round.is_over() => {
+        if not model_is_solid(fair.round, tastes) { hunch = none }
+      }
+      :move(:bank) => purse += pot
+      :move(:call) => purse += if hunch == true_tastes(fair.round) {
+        2 * pot
+      } else {
+        pot.ceil_div(2)
+      }
+      else => {}
+    }
+
+    expect fair.round.hunch == hunch and fair.purse() == purse
+  }
 }

@@ -24,3 +24,12 @@ test "keys don't play the game while the help is open" {
   tab.press("d")
   expect text_of(tab, ".face p") == "1 carrot"
 }
+
+test "the help explains hunches and calls, and lists their keys" {
+  tab = open_fair_one()
+  tab.press("?")
+  headings = text_of(tab, "dialog li strong")
+  expect headings.contains("Follow a hunch") and headings.contains("Call it")
+  tab.click("Keys")
+  expect tab.is_visible("Try the next hunch") and tab.is_visible("Call your hunch")
+}
