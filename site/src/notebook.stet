@@ -28,6 +28,16 @@ pub fn Notebook.note(edit self, sighting: Sighting) {
   @entries.retain(tastes => sighting.ears_fit(tastes))
 }
 
+// The notebook as it was when it had only this many sightings.
+pub fn Notebook.as_of(self, count: Size) -> Notebook {
+  require count <= @sightings.size
+  claim result.sightings == @sightings[..count]
+
+  sightings = @sightings[..count]
+  entries = all_tastes().filter(tastes => sightings.all(sighting => sighting.ears_fit(tastes)))
+  Notebook { sightings, entries }
+}
+
 // The entries that also explain why the donkey stayed or walked. Ears can't tell mild tastes from
 // strong ones in the same proportions, but a donkey with the strong ones would have left sooner.
 pub fn Notebook.suspects(self, patience: Patience) -> List<Tastes> {

@@ -35,6 +35,17 @@ spec fn would_stay(round: Round, card: Mix, side: Side, tastes: Tastes) -> Bool 
   (left - right).abs() <= round.patience
 }
 
+// What a peek showed, or would have shown, while this turn's card was in hand.
+pub fn past_odds(round: Round, index: Size, side: Side) -> Odds {
+  require index < round.turns.size
+
+  notebook = round.notebook.as_of(index)
+  stacks = notebook.sightings.last()?.stacks else Stacks {}
+  suspects = notebook.suspects(round.patience)
+  stays = count_staying(suspects, stacks.adding(round.turns[index].card, side), round.patience)
+  Odds { stays, out_of: suspects.size }
+}
+
 // The odds of getting through the next card, for someone who puts it on its safer side.
 pub fn odds_for_next_card(round: Round) -> Odds? {
   size = try card_sizes.get(round.turns.size)

@@ -23,6 +23,26 @@ test "a side's odds are the share of suspects that would stay" {
   expect safer_side(round, Mix { hay: 2 }) == :right
 }
 
+test "a placed card's odds stay those that a peek gave, as a dealt round goes on" (
+  number: FairNumber,
+  donkey: Donkey,
+  risky_turn: u8,
+) {
+  set_time_limit(120s)
+  var round = deal_round(number, donkey), peeks = List<List<Odds>>()
+  while round.allows(:draw) {
+    round.play(:draw)
+    held = round.card_in_hand() else panic("a card was just drawn")
+    peeks.push(Side.all.map(side => odds_for(round, held, side)))
+    round.play(
+      :place(if round.turns.size == risky_turn % 10 { :left } else { safer_side(round, held) })
+    )
+    for index, peek in peeks {
+      expect Side.all.map(side => past_odds(round, index, side)) == peek
+    }
+  }
+}
+
 test "the next card's odds match a plain count over every card and suspect" {
   var stays = 0
   for (h, c, t) in [(2, 0, 0), (0, 2, 0), (0, 0, 2), (1, 1, 0), (1, 0, 1), (0, 1, 1)] {
