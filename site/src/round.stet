@@ -151,6 +151,12 @@ pub fn Round.forgone_card(self) -> Mix? {
   if @phase == :banked { @deck.get(@turns.size) } else { none }
 }
 
+// The card at this place in the round, if it's been drawn or the round is over.
+pub fn Round.revealed_card(self, index: Size) -> Mix? {
+  if @turns.get(index) is some(turn) { return turn.card }
+  if @is_over() { @deck.get(index) } else if index == @turns.size { @card_in_hand() } else { none }
+}
+
 // The tastes that explain all that the donkey has done.
 pub fn Round.suspects(self) -> List<Tastes> {
   claim result.has(@tastes)
