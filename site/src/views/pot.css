@@ -12,23 +12,6 @@ text { fill: #fff; font-size: 27px; font-weight: 800; text-anchor: middle; trans
 .call:hover { background: #eaf4fd }
 .offer { margin: 0; color: var(--hunch); font-size: 0.8rem; font-weight: 700; line-height: 1.15rem; white-space: nowrap }
 
-.ladder { display: grid; grid-auto-flow: column; grid-auto-columns: minmax(0, 1fr); gap: 3px; margin: 0; padding: 0; list-style: none }
-
-li {
-  margin: 0;
-  padding: 0.15rem 0;
-  border-radius: 6px;
-  background: #0003;
-  color: var(--faint-chalk);
-  font-size: clamp(0.65rem, 2.6vw, 0.85rem);
-  font-weight: 700;
-  text-align: center;
-}
-
-li[aria-current] { box-shadow: inset 0 0 0 2px var(--gold); color: var(--gold) }
-.won { background: var(--gold); color: var(--ink) }
-.lost { background: var(--risk); color: #fff }
-
 @keyframes drop { from { translate: 0 -40px; scale: 0.3 } }
 @keyframes swell { 50% { scale: 1.3 } }
 

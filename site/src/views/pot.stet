@@ -1,6 +1,4 @@
-// The coins at stake: the pot with its Bank button, the call, and the ladder of what each card
-// pays.
-import ../cards { card_sizes }
+// The coins at stake: the pot with its Bank button, and the call.
 import ../game
 import ../words { offer }
 
@@ -44,22 +42,4 @@ pub view CallButton() {
       if game.round.allows(:call) { {offer(game.round)} }
     </p>
   </div>
-}
-
-pub view Ladder() {
-  <ol class="ladder" aria-label="What each card pays">
-    for index in 0..card_sizes.size {
-      if game.round.turns.get(index) is some(turn) {
-        if turn.coins > 0 {
-          <li class="won">"+{turn.coins}"</li>
-        } else {
-          <li class="lost">"lost"</li>
-        }
-      } else if index == game.round.turns.size and not game.round.is_over() {
-        <li aria-current="step">"+{game.round.pay()}"</li>
-      } else {
-        <li>"+{game.round.full_pay(index + 1)}"</li>
-      }
-    }
-  </ol>
 }

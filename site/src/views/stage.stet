@@ -5,7 +5,8 @@ import ./advice { Advice }
 import ./crib { Crib }
 import ./dealing { Dealing }
 import ./hunch_slip { HunchSlip }
-import ./pot { CallButton, Ladder, Pot }
+import ./ladder { Ladder }
+import ./pot { CallButton, Pot }
 import ./scene { Scene }
 import ./verdict { Verdict }
 
@@ -27,7 +28,7 @@ pub view Stage() {
       } else {
         <div class="controls"><Pot/><Dealing/><Advice/><CallButton/><HunchSlip/></div>
       }
-      <Ladder/>
+      <Ladder round={game.round}/>
     </div>
   </section>
 }
