@@ -67,6 +67,9 @@ report(async () => {
   // Clover's first hunch is ruled out, and the last would walk if the fourth card went left.
   await checkAfter(["h", "d", "ArrowLeft", "d", "ArrowLeft", "h", "h", "d", "ArrowLeft", "d"]);
   await find(".walks");
+  (await find(".ladder button")).click();
+  await find(".note");
+  expectAllLegible(page);
   await checkAfter(["ArrowRight", "h", "c", "n"]);
   for (let round = 1; round < 5; round++) await checkAfter(["d", "p", "ArrowLeft", "b", "n"]);
 });

@@ -38,6 +38,11 @@ pub view Help() {
         "“1 in 11: 12 or 3” means that there are 11 solid dots, and you’d bank 12 if right or 3 if wrong."
       </li>
       <li>
+        <strong>"Look back, for free. "</strong>
+        "Point at a rung of the ladder, tap it or Tab to it, for a note of its card, where it went and the odds that you had. "
+        "Once the round is over, the notes also show the cards that you missed, and how far apart each one that you placed left the stacks."
+      </li>
+      <li>
         <strong>"Beat Buridan over five donkeys. "</strong>
         "The old philosopher gets the same cards as you, but he peeks at every one. "
         "He calls instead of banking when just one or two solid dots are left."

@@ -62,6 +62,12 @@ pub view Ladder(round: Round) {
 view Rung(round: Round, index: Size) {
   live coins = round.turns.get(index)?.coins
   live is_next = index == round.turns.size and not round.is_over()
+  live pay = match @coins {
+    some(0) => "lost"
+    some(won) => "+{won}"
+    none if @is_next => "+{round.pay()}"
+    none => "+{round.full_pay(index + 1)}"
+  }
 
   fn open() { @open_rung = index }
 
@@ -77,20 +83,14 @@ view Rung(round: Round, index: Size) {
     <button
       id="rung-{index}"
       class="plain"
-      aria-describedby="note-{index}"
+      aria-label="{@pay}. {note(round, index)}"
       on.pointerenter={if not event.touch { open() }}
       on.pointerleave={if not event.touch { close() }}
       on.focus={open()}
       on.blur={close()}
       on.click={open()}
     >
-      match @coins {
-        some(0) => "lost"
-        some(won) => "+{won}"
-        none if @is_next => "+{round.pay()}"
-        none => "+{round.full_pay(index + 1)}"
-      }
+      {@pay}
     </button>
-    <span id="note-{index}" hidden>{note(round, index)}</span>
   </li>
 }

@@ -1,5 +1,5 @@
-import test_tabs { BrowserTab, css }
-import ../playing { deal, leave_verdict, open_fair_one, text_of }
+import test_tabs { BrowserTab, css, open_blank_tab, wait }
+import ../playing { controls, deal, leave_verdict, open_fair_one, text_of }
 
 with test_tabs
 
@@ -105,4 +105,126 @@ test "a note goes when the pointer or the focus leaves its rung, or at Escape" {
   expect shown_note(tab) == "Card 10."
   tab.press("tab")
   expect shown_note(tab) == ""
+}
+
+test "a screen reader is told each rung's pay, and then its note" {
+  set_time_limit(120s)
+  tab = open_fair_one()
+  deal(tab, "LL")
+  for index, shown in all_notes(tab) {
+    expect tab.name_of(rung(index + 1)) == "+{2 * (index + 1)}. {shown}"
+  }
+}
+
+fn open_touch_screen(width: Int, height: Int) -> BrowserTab {
+  tab = open_blank_tab()
+  tab.add_touch_screen()
+  tab.resize(width, height)
+  tab.store(:local, "sound", "false")
+  tab.visit("/?fair=1")
+  tab.set_frame_rate(4)
+  tab
+}
+
+test "pointing at a rung, tapping it or reaching it with Tab shows its note, and does no more" {
+  set_time_limit(120s)
+  tab = open_touch_screen(each(320, 1366), 1000)
+  for key in ["h", "d", "left", "d", "left"] { tab.press(key) }
+  wait(1s)
+  (places, saved) = (tab.bounding_boxes(css(controls)), tab.stored(:unsent, "diary"))
+  expect saved is not none
+  for way in ["point", "tap", "tab"] {
+    match way {
+      "point" => tab.hover(rung(2))
+      "tap" => tab.tap(rung(2))
+      else => {
+        tab.focus("Next hunch")
+        for key in ["tab", "tab", "enter", "space"] { tab.press(key) }
+      }
+    }
+
+    wait(1s)
+    expect shown_note(tab)
+      == "Card 2: 1 hay, 1 thistle. Added left. Odds were 100% left, 99% right. 0 apart."
+    expect text_of(tab, ".pot text") == "6" and text_of(tab, ".ladder [aria-current]") == "+6"
+    expect text_of(tab, ".purse strong") == "0" and tab.is_visible("Your hunch is ruled out.")
+    expect tab.bounding_boxes(css(controls)) == places and tab.stored(:unsent, "diary") == saved
+    tab.tap(css(".status-line"))
+    expect shown_note(tab) == ""
+  }
+}
+
+fn expect_note_within(tab: BrowserTab, width: F64, height: F64) {
+  wait(500ms)
+  box = tab.bounding_box(css(".note"))
+  expect 0.0 <= box.x
+    and box.x + box.width <= width
+    and 0.0 <= box.y
+    and box.y + box.height <= height
+  expect not tab.overflows_horizontally(css("html, #rung-note, .note"))
+  expect tab.bounding_box(css("#rung-note")).height >= box.height
+}
+
+test "on the narrowest phone, a tap shows the whole of any rung's note" {
+  set_time_limit(120s)
+  tab = open_touch_screen(320, 568)
+  deal(tab, "LLLLLRLLRR")
+  tab.click("Bank the pot")
+  var notes = List<Text>()
+  for number in 1..=10 {
+    tab.tap(rung(number))
+    expect_note_within(tab, 320.0, 568.0)
+    notes.push(shown_note(tab))
+  }
+
+  expect notes[0] == "Card 1: 1 carrot. Added left. Odds were 100% left, 100% right. 1 apart."
+  expect notes[5]
+    == "Card 6: 1 carrot, 3 thistles. Added right. Odds were 71% left, 71% right. 1 apart."
+  expect notes[9]
+    == "Card 10: 6 hay, 2 carrots. Added right. Odds were 0% left, 100% right. 6 apart."
+}
+
+test "a note stays on the screen when Tab scrolls to its rung, and as it grows" {
+  set_time_limit(120s)
+  tab = open_touch_screen(320, 568)
+  tab.focus("Next hunch")
+  for _ in 0..10 { tab.press("tab") }
+  expect shown_note(tab) == "Card 10."
+  expect_note_within(tab, 320.0, 568.0)
+  for side in "LLLLLRLLRR".chars {
+    for key in ["d", if side == 'L' { "left" } else { "right" }] { tab.press(key) }
+  }
+
+  expect shown_note(tab).ends_with("6 apart.")
+  expect_note_within(tab, 320.0, 568.0)
+}
+
+test "a tap on a note closes it, and doesn't press the button that it covers" {
+  set_time_limit(120s)
+  tab = open_touch_screen(320, 568)
+  for key in ["d", "left", "d", "left", "h"] { tab.press(key) }
+  tab.tap(rung(2))
+  wait(1s)
+  (cover, call) = (tab.bounding_box(css(".note")), tab.bounding_box("Call it"))
+  expect cover.overlaps(call) and not tab.is_disabled("Call it")
+  tab.finger_down(
+    css(".note"),
+    call.x + call.width / 2.0 - cover.x,
+    call.y + call.height / 2.0 - cover.y,
+  )
+  wait(100ms)
+  tab.finger_up()
+  wait(1s)
+  expect shown_note(tab) == "" and text_of(tab, ".purse strong") == "0"
+}
+
+test "Escape closes the help that was opened from a rung" {
+  set_time_limit(120s)
+  tab = open_fair_one()
+  if each(true, false) { tab.hover(rung(1)) } else { tab.focus(rung(1)) }
+  tab.press("?")
+  wait(1s)
+  expect tab.has_text(css("dialog"), "a rung of the ladder") and shown_note(tab) == ""
+  tab.press("escape")
+  expect tab.count(css("dialog[open]")) == 0
 }
