@@ -116,6 +116,10 @@ pub spec fn Round.is_same_but_for_hunch(self, other: Round) -> Bool {
 
 pub spec fn Round.has_right_hunch(self) -> Bool { @hunch == @tastes }
 
+pub spec fn Round.true_gap(self, stacks: Stacks) -> Int {
+  (@tastes.worth(stacks.left) - @tastes.worth(stacks.right)).abs()
+}
+
 pub spec fn Round.after(self, move: Move) -> Round {
   var round = self
   round.play(move)
@@ -153,6 +157,15 @@ pub fn Round.forgone_card(self) -> Mix? {
 
 // The card at this place in the round, if it's been drawn or the round is over.
 pub fn Round.revealed_card(self, index: Size) -> Mix? {
+  claim result
+    == if index < @turns.size {
+      some(@turns[index].card)
+    } else if @phase is :banked | :walked or (@phase == :holding and index == @turns.size) {
+      @deck.get(index)
+    } else {
+      none
+    }
+
   if @turns.get(index) is some(turn) { return turn.card }
   if @is_over() { @deck.get(index) } else if index == @turns.size { @card_in_hand() } else { none }
 }

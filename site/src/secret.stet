@@ -7,6 +7,7 @@ import ./hunch { move_for_dot, next_hunch, outlook }
 import ./odds { odds_for, odds_for_next_card, safer_side }
 import ./round { Move, Round, Stake }
 import ./stacks { Patience, Side }
+import ./story { note }
 import ./tunes { tune_for }
 import ./words
 
@@ -84,6 +85,22 @@ pub proof fn a_hunch_changes_nothing_else(first: Round, second: Round, move: Mov
       and played(first, move) returns one
       and played(second, move) returns other {
     one.is_same_but_for_hunch(other)
+  }
+}
+
+pub proof fn notes_are_alike(first: Round, second: Round, index: Size) {
+  require first.looks_like(second) and not first.is_over()
+  claim note(first, index) == note(second, index)
+}
+
+// A call leaves the same notes as banking would have.
+pub proof fn notes_ignore_hunches_and_calls(first: Round, second: Round, index: Size) {
+  require first.is_same_but_for_hunch(second)
+  claim note(first, index) == note(second, index)
+  claim if first.allows(:call)
+      and played(first, :call) returns called
+      and played(second, :bank) returns banked {
+    note(called, index) == note(banked, index)
   }
 }
 

@@ -1,9 +1,18 @@
 // The note on each rung of the ladder, which tells its card's story as far as the player may know
 // it.
-import ./odds { past_odds }
+import ./food { Mix }
+import ./odds { has_placed, odds_for, past_odds, past_odds_are_the_peeks }
 import ./round { Round }
 
 pub fn note(round: Round, index: Size) -> Text {
+  // A card that hasn't been placed has no odds, so its note is never a free peek.
+  claim if index >= round.turns.size {
+    result == match round.revealed_card(index) {
+      some(card) => "Card {index + 1}: {card.describe()}."
+      none => "Card {index + 1}."
+    }
+  }
+
   card = round.revealed_card(index) else return "Card {index + 1}."
   food = "Card {index + 1}: {card.describe()}."
   turn = round.turns.get(index) else return food
@@ -18,9 +27,27 @@ pub fn note(round: Round, index: Size) -> Text {
 // is over it's none unless every solid dot gives the same figure.
 pub fn known_gap(round: Round, index: Size) -> Int? {
   require index < round.turns.size
+  spec then = round.notebook.sightings[index].stacks
+  claim if result is some(gap) { gap == round.true_gap(then) }
+  claim (result is not none)
+    == (round.is_over()
+      or every tastes in round.suspects() { then.difference(tastes).abs() == round.true_gap(then) })
 
   stacks = round.notebook.sightings[index].stacks
   if round.revealed_tastes() is some(tastes) { return stacks.difference(tastes).abs() }
   gaps = round.suspects().map(tastes => stacks.difference(tastes).abs())
   if gaps.all(gap => gap == gaps[0]) { gaps[0] } else { none }
+}
+
+// The figures in a placed card's note are those that a peek at it gave, or would have given.
+pub proof fn a_note_quotes_the_peek(earlier: Round, later: Round, card: Mix) {
+  require has_placed(later, earlier, card)
+  claim if odds_for(earlier, card, :left) returns left
+      and odds_for(earlier, card, :right) returns right
+      and note(later, earlier.turns.size) returns text {
+    text.contains("Odds were {left.percent()}% left, {right.percent()}% right.")
+  }
+
+  past_odds_are_the_peeks(earlier, later, card, :left)
+  past_odds_are_the_peeks(earlier, later, card, :right)
 }
