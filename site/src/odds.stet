@@ -104,7 +104,6 @@ pub proof fn past_odds_are_the_peeks(earlier: Round, later: Round, card: Mix, si
   }
 
   then = later.notebook.as_of(earlier.turns.size)
-  prove then.sightings == earlier.notebook.sightings
   same_dots_count_alike(
     then.suspects(later.patience),
     earlier.suspects(),
