@@ -7,7 +7,7 @@ import ../keys
 import ../words { signed }
 
 pub view Help() {
-  <dialog.Dialog aria-label="How to play" on.close={game.close_sheet()}>
+  <dialog.Dialog class="help" aria-label="How to play" on.close={game.close_sheet()}>
     <h2 tabindex="-1" autofocus>"How to play"</h2>
     <ol>
       <li>
