@@ -75,3 +75,71 @@ README.md names each of these. They were tried, and could hurt a player.
   that plays a copy of the round. The compiler refused each.
 
 No real screen reader, real phone or other browser was tried.
+
+## 2027-01-08, a second review, of db03a3f
+
+This one looked where the first didn't: two fingers, high contrast, held keys, and tabs that save
+together. It used the built page in Chromium, with touch and high contrast emulated. There are two
+more bugs. The code hasn't changed, so the two above still stand.
+
+### Bugs
+
+**1. Pinching to zoom in on the card in hand plays it, and can lose the pot.**
+
+- *Input.* On a touch screen of 390 by 664, open `/?fair=1`. Deal Clover and Biscuit one card left
+  each and bank. Deal Plato four cards left, for a pot of 60, and draw. Put two fingers on the card,
+  40 pixels apart and the left one first, and spread them sideways by 90 pixels each.
+- *Right answer.* The page zooms, or nothing happens, and the card stays in hand. README.md gives a
+  swipe as the gesture that adds a card. The same pinch on the meadow zooms the page, and the card's
+  words are small enough to invite one.
+- *What it did.* It didn't zoom. It added the card to the left: "Hee-haw! Plato chose the right
+  stack, and you lost a pot of 60 coins." The right side was 100% safe, and a move can't be undone.
+- *How likely.* It happened at all four sizes tried, from 360 to 768 wide, whenever each finger moved
+  80 or 90 pixels. A pinch of 60 did nothing.
+
+**2. In a high-contrast theme, the status line is blank and the notebook's dots mislead.**
+
+- *Input.* Turn on forced colors, as Windows' contrast themes do. In Chromium's developer tools
+  that's Rendering, "forced-colors: active". At 1366 by 768, open `/?fair=1`, and deal Clover five
+  cards left and one right.
+- *Right answer.* "The ears lean right, so that stack seems better. Bank, or draw again?" shows above
+  the controls, and the forecast can be read. The four solid dots look solid, and the six hollow
+  ones look hollow, as README.md describes them.
+- *What it did.* The status line can't be seen at all, in the light theme or the dark one. Nor can
+  "you lost a pot of 60 coins" after a walk. In the light theme, the forecast's "95%" is cream on
+  white. In the dark one, hollow dots are filled bright white and solid ones are dim blue, so the
+  ruled-out tastes look like the ones to pick. The legend's solid dot is missing in both.
+- *Also.* The ladder no longer marks which cards are placed or which is next, and the row of donkeys
+  doesn't mark the current one.
+
+### For the owner to decide
+
+- **Enter twice on "See the results" skips the results.** The second press lands on "Play another
+  fair", even 100 ms after the first. The best score is kept, but only the finished fair's link shows
+  its results again, and the address now has the new one. A double click or tap doesn't do this, and
+  nor does a held Enter.
+- **A screen reader isn't told which card was drawn.** After D, the only live text is "… Which side
+  gets this card?", and after P no live text changes. The card and the odds do have names, but the
+  player has to go and find them on every turn.
+- **Two tabs on different fairs can erase each other's fair, if they save at the same instant.** With
+  a script playing both at once, all six tries left one fair short or missing, with no warning.
+  Taking turns lost nothing, even with no pause between the two, so one person is unlikely to meet
+  it. README.md's "last save wins" speaks only of tabs that disagree.
+
+### What else was tried
+
+- A whole fair by Tab and Enter alone. Held Enter, Space, N and H, the letter keys with Ctrl, Alt and
+  Meta, a capital D, and a Russian keyboard.
+- Swipes that are short, mostly vertical, or that turn back or cross over, at two pixel densities,
+  and keys pressed in the middle of a drag. Each placed the right card or none.
+- Double taps where a dialog's button lies over the deck, Add left, Bank or Call it, found by
+  measuring 21 sizes of screen. None made a move.
+- A frozen tab and one that came back by Back, which both caught up. A reload straight after every
+  move, and tabs opening and closing during play, which lost nothing.
+- Two crashes in a row, with the fair opened by its link. A kill 50 ms or more after a move kept it.
+  A kill at the very instant lost just that move.
+- 1,500 hunches in one round. The diary grew to 93 KB, and the page still reopened within a second.
+- The system's dark mode, and a browser with no IndexedDB or no sound.
+- Buridan in 5,000 fairs across the range of numbers. He finished all 25,000 rounds, with no panic.
+
+No real phone, Windows machine, screen reader or other browser was tried.
