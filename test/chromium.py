@@ -54,11 +54,21 @@ def problem_at(address, profile):
         browser.wait()
 
 
-def check(*pages):
-    """Opens each page with the same profile, kills Chromium after each, and exits at a problem."""
+def serve():
+    """Returns the site's address."""
     server = http.server.ThreadingHTTPServer(("127.0.0.1", 0), Handler)
     threading.Thread(target=server.serve_forever, daemon=True).start()
-    with tempfile.TemporaryDirectory(ignore_cleanup_errors=True) as profile:
+    return f"http://127.0.0.1:{server.server_port}"
+
+
+def new_profile():
+    return tempfile.TemporaryDirectory(ignore_cleanup_errors=True)
+
+
+def check(*pages):
+    """Opens each page with the same profile, kills Chromium after each, and exits at a problem."""
+    site = serve()
+    with new_profile() as profile:
         for page in pages:
-            if problem := problem_at(f"http://127.0.0.1:{server.server_port}/test/{page}", profile):
+            if problem := problem_at(f"{site}/test/{page}", profile):
                 sys.exit(problem)
