@@ -39,7 +39,7 @@ export async function openFair(number) {
     return frame.contentDocument.querySelector(selector);
   }
 
-  do await nextFrame(); while (!page());
+  do await nextFrame(); while (!page()?.querySelector("main:not([aria-busy=true])"));
   return { frame, markup, press, click, find, close: () => frame.remove() };
 }
 

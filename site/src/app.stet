@@ -4,6 +4,7 @@ import widgets/tooltips
 import ./fair { Fair }
 import ./game
 import ./keys
+import ./sound
 import ./views/fair_bar { FairBar }
 import ./views/help { Help }
 import ./views/masthead { Masthead }
@@ -12,8 +13,18 @@ import ./views/results { Results }
 import ./views/stage { Stage }
 
 // No handler starts a fair or takes a step in one, except by way of these functions.
-claim never uses Fair.new except [game.opening_fair, game.start_new_fair]
-claim never uses Fair.play except [game.opening_fair, game.play, game.follow_other_tab]
+claim never uses Fair.new except [game.opening_fair, game.wait_for_diary, game.start_new_fair]
+
+claim never uses Fair.play except [
+  game.opening_fair,
+  game.wait_for_diary,
+  game.play,
+  game.follow_other_tab,
+]
+
+// Only the sound's setting is stored before the saved play is back.
+claim never uses Storage.set except [game.save, sound.toggle]
+claim before game.save(_) { game.is_ready returned true }
 
 // A fair that's under way is left only if the player agrees.
 claim before game.start_new_fair() {
@@ -23,7 +34,7 @@ claim before game.start_new_fair() {
 view Page() {
   <div class="light page" on.keydown={keys.press(event)}>
     <Masthead/>
-    <main>
+    <main aria-busy={not game.is_ready()}>
       <Stage/>
       <NotebookPage round={game.round} on.move={game.play(:move(value))}/>
     </main>

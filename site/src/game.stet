@@ -29,6 +29,9 @@ live saved = storage.slot(
 pub var current = opening_fair()
 pub var sheet: Sheet? = none
 
+// After a crash the diary is out of date for a moment, and a save would make it so for good.
+var is_diary_back = false
+
 pub live best = @saved.value.best
 pub live round = @current.round
 pub live donkey = @current.donkey
@@ -51,19 +54,35 @@ task show_number {
   router.replace("?fair={@number}")
 }
 
+// Nothing tells a page that a crash took nothing. But a file is read only once :unsent has put back
+// what it can, and the read ends even where storage is refused. test/reopening.py checks the order.
+task wait_for_diary {
+  _ = await Storage.get_file(diary_key)
+  @saved.read_again()
+  @current = @saved.value.resume(@number)
+  @is_diary_back = true
+  warn_of_damage()
+}
+
 // The earlier diary is never rewritten, so its damage counts only until it's been carried over.
-task warn_of_damage {
+fn warn_of_damage() {
   text = Storage.get(:unsent, diary_key) else Storage.get(:local, diary_key) else return
   if not is_intact(text) {
     toasts.show("Some saved play couldn’t be read.", kind: :warning, duration: 10s)
   }
 }
 
+// Whether the saved play is back. Until it is, the fair on the screen can only be looked at.
+pub fn is_ready() -> Bool { @is_diary_back }
+
 pub fn play(step: Step) {
   // A step that's allowed is taken and saved, unless it was chosen from an out-of-date screen.
-  claim take_missed_steps returned true
+  claim is_ready returned false
+    or take_missed_steps returned true
     or Fair.allows(step: step) returned false
     or (Fair.play(step: step) called and save called)
+
+  if not is_ready() { return }
 
   // The copy comes first, because reading the diary again may itself move the fair on.
   var on_screen = @current
@@ -81,6 +100,7 @@ pub fn play(step: Step) {
 
 // Goes from a finished round to the next donkey, or after the last one to the results.
 pub fn go_on() {
+  if not is_ready() { return }
   if @current.is_over() { @sheet = :results } else { play(:next_donkey) }
 }
 

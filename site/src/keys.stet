@@ -5,7 +5,7 @@ import ./round { Move }
 
 pub type Shortcut = move(Move) | next_hunch | go_on | help
 
-pub const commands: List<Command<Shortcut>> = [
+pub live commands: List<Command<Shortcut>> = [
   Command { id: :move(:draw), label: "Draw a card", keys: "d" },
   Command { id: :move(:place(:left)), label: "Add it to the left", keys: "left" },
   Command { id: :move(:place(:right)), label: "Add it to the right", keys: "right" },
@@ -20,7 +20,7 @@ pub const commands: List<Command<Shortcut>> = [
 var listener = shortcuts.Listener()
 
 pub fn press(event: KeyEvent) {
-  shortcut = @listener.press(event, commands) else return
+  shortcut = @listener.press(event, @commands) else return
   match shortcut {
     :move(move) => game.play(:move(move))
     :next_hunch => game.play(:move(game.next_hunch_move))

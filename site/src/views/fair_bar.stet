@@ -32,6 +32,7 @@ pub action copy_link() {
 pub action ask_for_new_fair() {
   skip if running
 
+  if not game.is_ready() { return }
   if game.current.is_under_way()
       and not await dialog.confirm(
         "Leave this fair unfinished?",
