@@ -66,6 +66,8 @@ async function load(frame, address) {
 
 async function pressEverything({ contentDocument, contentWindow }) {
   const page = contentDocument.querySelector(".page");
+  let link;
+  contentWindow.navigator.clipboard.writeText = async text => (link = text);
   for (const key of ["n", "h", "c", "b", "d", "p", "ArrowLeft", "ArrowRight"]) {
     page.dispatchEvent(new contentWindow.KeyboardEvent("keydown", { key, bubbles: true }));
   }
@@ -75,6 +77,10 @@ async function pressEverything({ contentDocument, contentWindow }) {
   }
 
   await sleep(0.3);
+  const shown = page.querySelector("footer > span").textContent;
+  if (link !== shown.replace("Fair no. ", `${location.origin}/?fair=`)) {
+    throw new Error(`The link to ${shown} was copied as ${link}`);
+  }
 }
 
 // The address, what the page says of the play, and the saved diary.
@@ -94,7 +100,7 @@ report(async () => {
   const moments = await playAndListMoments();
   const atQuitting = { ...localStorage };
   const frame = document.body.appendChild(document.createElement("iframe"));
-  for (const address of ["/?fair=1", "/?fair=2", "/?fair=3"]) {
+  for (const address of ["/?fair=1", "/?fair=2", "/?fair=3", "/", "/?fair=hay"]) {
     goBackTo(atQuitting);
     await load(frame, address);
     const wanted = await settledOutcome(frame);
@@ -104,6 +110,8 @@ report(async () => {
       await whileDiskIsBusy(async () => {
         await load(frame, address);
         await pressEverything(frame);
+        // An impatient player reloads whatever the address is by then.
+        if (index % 2 === 1) await load(frame, frame.contentWindow.location.href);
       });
 
       const found = await settledOutcome(frame);
