@@ -47,8 +47,10 @@ pub live rival_rounds = @rival.revealed_in(@current)
 // The results give away every round, so they're open only once the fair is over.
 tested claim if @sheet == :results { @current.is_over() }
 
-// The address always names the fair, so that it can be reloaded or sent to a friend.
+// The address names the fair, so that it can be reloaded or sent to a friend. Until the diary is
+// back, that would turn a guess at the latest fair into a link to it.
 task show_number {
+  run while @is_diary_back
   restart on @number, linked_number()
 
   router.replace("?fair={@number}")
@@ -59,7 +61,7 @@ task show_number {
 task wait_for_diary {
   _ = await Storage.get_file(diary_key)
   @saved.read_again()
-  @current = @saved.value.resume(@number)
+  @current = opening_fair(dealt: @number)
   @is_diary_back = true
   warn_of_damage()
 }
@@ -114,8 +116,10 @@ pub fn start_new_fair() {
   close_sheet()
 }
 
-fn opening_fair() -> Fair {
-  @saved.value.resume(linked_number() else @saved.value.latest_number() else random_number())
+// The linked fair, or else the latest. With neither, the page keeps the one that it first dealt.
+fn opening_fair(dealt: FairNumber? = none) -> Fair {
+  chosen = linked_number() else @saved.value.latest_number() else dealt else random_number()
+  @saved.value.resume(chosen)
 }
 
 fn save(played: Fair) { @saved.change(it => it.record(played)) }

@@ -181,6 +181,12 @@ test "pressing New fair twenty times doesn't lose a fair that has moves" {
 // A test's page always draws these numbers first.
 const random_numbers = [601_809, 546_366]
 
+test "a first visit keeps the fair that it's dealt, and its address names that one" {
+  // There's no fair 0, so this address names none.
+  tab = open_fair(0)
+  expect tab.address() == "/?fair={random_numbers[0]}"
+}
+
 test "a new fair isn't the one that's open, even if its number comes up" {
   tab = open_fair(random_numbers[0])
   tab.click("New fair")

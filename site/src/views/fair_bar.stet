@@ -22,7 +22,9 @@ pub view FairBar() {
 pub action copy_link() {
   skip if running
 
-  if await Clipboard.write(window.location.href) {
+  // As the page opens, the address may not name the fair yet.
+  link = "{window.location.origin}{window.location.pathname}?fair={game.current.number}"
+  if await Clipboard.write(link) {
     toasts.show("Link copied. It deals the same donkeys and cards.", kind: :success)
   } else {
     toasts.show("The link couldn’t be copied. Send this page’s address instead.", kind: :error)
