@@ -1,0 +1,43 @@
+#!/usr/bin/env python3
+"""Checks that a pinch on the card in hand zooms the page, which a page test can't measure."""
+import time
+
+from chromium import new_profile
+from devtools import Tab
+
+
+def touch(tab, kind, *points):
+    fingers = [{"id": finger, "x": x, "y": y} for finger, (x, y) in enumerate(points)]
+    tab.send("Input.dispatchTouchEvent", type=kind, touchPoints=fingers)
+
+
+def slide_on_card(tab, *paths):
+    """Each finger's path is from and to so many pixels right of the card's middle."""
+    tab.run("document.querySelector('.held').scrollIntoView({ block: 'center' })")
+    time.sleep(0.5)
+    box = tab.run("document.querySelector('.held').getBoundingClientRect().toJSON()")
+    x, y = box["x"] + box["width"] / 2, box["y"] + box["height"] / 2 - tab.run("visualViewport.offsetTop")
+    for count in range(len(paths)):
+        touch(tab, "touchStart", *[(x + start, y) for start, _ in paths[: count + 1]])
+    for step in range(1, 11):
+        touch(tab, "touchMove", *[(x + start + (end - start) * step / 10, y) for start, end in paths])
+    touch(tab, "touchEnd")
+
+
+for first in [-1, 1]:
+    with new_profile() as profile, Tab(profile) as tab:
+        tab.send("Emulation.setDeviceMetricsOverride", width=390, height=664, deviceScaleFactor=2, mobile=True)
+        tab.send("Emulation.setTouchEmulationEnabled", enabled=True, maxTouchPoints=5)
+        tab.visit("/?fair=1")
+        tab.win_rounds(2)
+        tab.deal("LLLL")
+        tab.press("d")
+
+        slide_on_card(tab, (20 * first, 110 * first), (-20 * first, -110 * first))
+        tab.expect_text(".pot text, .face p", "60 | 1 hay, 2 thistles")
+        tab.expect("visualViewport.scale > 1.5", True)
+
+        tab.send("Emulation.setPageScaleFactor", pageScaleFactor=1)
+        slide_on_card(tab, (0, 110))
+        tab.expect_text(".pot text, .face p", "90")
+        tab.expect("document.querySelectorAll('.donkey.ears-level').length", 1)
