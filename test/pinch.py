@@ -1,9 +1,13 @@
 #!/usr/bin/env python3
-"""Checks that a pinch on the card in hand zooms the page, which a page test can't measure."""
+"""Checks that a pinch zooms the page, even on the card in hand, which a page test can't see."""
 import time
 
 from chromium import new_profile
 from devtools import Tab
+
+UNZOOMABLE = """[...document.querySelectorAll("*")]
+  .filter(it => !/auto|manipulation|pinch-zoom/.test(getComputedStyle(it).touchAction))
+  .map(it => it.getAttribute("class"))"""
 
 
 def touch(tab, kind, *points):
@@ -32,6 +36,7 @@ for first in [-1, 1]:
         tab.win_rounds(2)
         tab.deal("LLLL")
         tab.press("d")
+        tab.expect(UNZOOMABLE, [])
 
         slide_on_card(tab, (20 * first, 110 * first), (-20 * first, -110 * first))
         tab.expect_text(".pot text, .face p", "60 | 1 hay, 2 thistles")
