@@ -7,7 +7,7 @@
 }
 
 .hand { position: relative; width: 7.75rem; height: 10.25rem }
-.held { position: absolute; inset: 0; z-index: 1; cursor: grab; touch-action: pan-y; user-select: none; transition: translate 0.2s, rotate 0.2s }
+.held { position: absolute; inset: 0; z-index: 1; cursor: grab; touch-action: pan-y pinch-zoom; user-select: none; transition: translate 0.2s, rotate 0.2s }
 .held.dragged { cursor: grabbing; transition: none }
 .dealing:has(.aim-left) .to-left, .dealing:has(.aim-right) .to-right { background: var(--gold) }
 

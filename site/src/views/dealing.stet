@@ -1,5 +1,6 @@
 // The deck, and a button for each stack. They never move or change their jobs, so that a second
 // click can't land on something else.
+import browser
 import icons { Icon }
 import ../cards { card_sizes }
 import ../food { Mix }
@@ -43,6 +44,12 @@ view HeldCard(card: Mix) {
   fn let_go() {
     if @aim is some(side) { game.play(:move(:place(side))) }
     put_back()
+  }
+
+  // A second finger ends the swipe, wherever it lands. The window hears of it after the card does,
+  // so this also ends one that it has just begun.
+  task give_way_to_second_finger {
+    window.on_pointerdown(press => if not press.is_primary { put_back() })
   }
 
   <div

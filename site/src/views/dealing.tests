@@ -61,19 +61,19 @@ test "no gesture with two fingers is a move, and a swipe with one still is after
   tab.finger_up()
   saved = tab.stored(:unsent, "diary")
 
-  // The second finger is on the card, a control, the felt, or the margin outside the page.
-  for index, other in [".held", ".to-left", ".peek", ".cart-right .sign", ".commentary", "html"] {
+  // The second finger is on the card, a control, or something that takes no touch.
+  for index, other in [".held", ".to-left", ".peek", ".cart-right", ".status-line", ".lineup"] {
     for touch in gesture {
       match touch {
         :card_down => tab.finger_down(css(".held"), 60.0, 80.0)
         :slide => tab.finger_move(css(".hand"), if index % 2 == 0 { -30.0 } else { 150.0 }, 80.0)
         :card_up => tab.finger_up()
-        :other_down => tab.finger_down(css(other), 5.0, 10.0, finger: 2)
+        :other_down => tab.finger_down(css(other), 30.0, 20.0, finger: 2)
         :other_up => tab.finger_up(finger: 2)
       }
     }
 
-    wait(1s)
+    wait(400ms)
     expect tab.stored(:unsent, "diary") == saved and tab.count(css(".held.aim-none")) == 1
   }
 
