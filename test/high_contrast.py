@@ -1,0 +1,53 @@
+#!/usr/bin/env python3
+"""Checks by screenshots that the page can be read in a light and a dark high-contrast theme."""
+import pathlib
+import sys
+
+from chromium import new_profile
+from devtools import Tab
+
+
+def open_fair_one(tab, theme):
+    media = {"forced-colors": "active", "prefers-color-scheme": theme, "prefers-reduced-motion": "reduce"}
+    tab.send("Emulation.setEmulatedMedia", features=[{"name": k, "value": v} for k, v in media.items()])
+    tab.send("Emulation.setDeviceMetricsOverride", width=1366, height=768, deviceScaleFactor=1, mobile=False)
+    tab.visit("/?fair=1")
+    tab.run(pathlib.Path(__file__).with_name("pixels.js").read_text())
+
+
+def look(tab):
+    tab.run(f"loadShot({tab.send('Page.captureScreenshot')['data']!r})")
+
+
+def expect_legible(tab, selector):
+    look(tab)
+    tab.expect(f"illegibleIn({selector!r})", [])
+
+
+def expect_marked(tab, count, selector, attribute):
+    """So many elements match, and each would look clearly different without this attribute."""
+    look(tab)
+    tab.run(f"var putBack = unmark({selector!r}, {attribute!r})")
+    look(tab)
+    if (found := tab.run("putBack()")) != count:
+        sys.exit(f"{found} of {selector} look marked, and {count} should")
+
+
+for theme in ["light", "dark"]:
+    with new_profile() as profile, Tab(profile) as tab:
+        open_fair_one(tab, theme)
+        tab.deal("LLLLLR")
+        status = "The ears lean right, so that stack seems better. Bank, or draw again?"
+        tab.expect_text(".commentary, .dial text", f"{status} | 95%")
+        expect_legible(tab, ".commentary, .dial")
+        tab.expect("looksOfDots('.suspect')", ["solid"] * (4 + 1))
+        tab.expect("looksOfDots('.cleared')", ["hollow"] * (6 + 1))
+        expect_marked(tab, 6, ".ladder .won", "class")
+        expect_marked(tab, 1, ".ladder li:nth-child(7)", "aria-current")
+        expect_marked(tab, 1, ".lineup li:first-child", "aria-current")
+
+        tab.press("b", "n")
+        tab.win_rounds(1)
+        tab.deal("LLLLL")
+        tab.expect_text(".commentary", "Hee-haw! Plato chose the right stack, and you lost a pot of 60 coins.")
+        expect_legible(tab, ".commentary, .verdict")

@@ -1,0 +1,68 @@
+// Measures screenshots of the page that it runs in. A computed color doesn't say what a forced
+// theme really paints, or what covers it.
+const all = selector => [...document.querySelectorAll(selector)];
+
+let shot;
+
+async function loadShot(base64) {
+  const bitmap = await createImageBitmap(new Blob([Uint8Array.from(atob(base64), it => it.charCodeAt(0))]));
+  shot = new OffscreenCanvas(bitmap.width, bitmap.height).getContext("2d", { willReadFrequently: true });
+  shot.drawImage(bitmap, 0, 0);
+}
+
+// WCAG's relative luminance of each pixel in a box, plus the 0.05 that its ratio adds.
+function shadesIn({ x, y, width, height }) {
+  const { data } = shot.getImageData(x, y, Math.max(width, 1), Math.max(height, 1));
+  const linear = part => (part <= 0.04045 ? part / 12.92 : ((part + 0.055) / 1.055) ** 2.4);
+  return Array.from({ length: data.length / 4 }, (_, pixel) => {
+    const [red, green, blue] = [0, 1, 2].map(part => linear(data[4 * pixel + part] / 255));
+    return 0.2126 * red + 0.7152 * green + 0.0722 * blue + 0.05;
+  });
+}
+
+const contrastOf = shades => shades.reduce((a, b) => Math.max(a, b)) / shades.reduce((a, b) => Math.min(a, b));
+
+// The texts in these elements that don't stand out, apart from those that are meant to be unseen.
+function illegibleIn(selector) {
+  const texts = all(`${selector}, :is(${selector}) *`)
+    .filter(element => element.checkVisibility() && !element.closest(".sr-only, .hand:has(.held) .deck"))
+    .flatMap(element => [...element.childNodes].filter(node => node.nodeName === "#text" && node.data.trim()));
+  if (texts.length === 0) throw new Error(`${selector} has no text`);
+
+  const range = new Range();
+  const isLegible = text => {
+    range.selectNode(text);
+    return [...range.getClientRects()].every(line => line.width < 1 || contrastOf(shadesIn(line)) >= 4.5);
+  };
+
+  return [...new Set(texts.filter(text => !isLegible(text)).map(text => text.data))];
+}
+
+// A solid dot's middle stands out from the page. A hollow one's is like the page, inside a ring.
+function looksOfDots(selector) {
+  const [page] = shadesIn({ x: 0, y: 0, width: 1, height: 1 });
+  return all(selector).map(dot => {
+    const box = dot.getBoundingClientRect();
+    const [middle] = shadesIn({ x: box.x + box.width / 2, y: box.y + box.height / 2, width: 1, height: 1 });
+    if (contrastOf([page, middle]) >= 3) return "solid";
+    return contrastOf([page, middle]) < 1.2 && contrastOf(shadesIn(box)) >= 3 ? "hollow" : "faint";
+  });
+}
+
+// Takes a mark off the elements that have it. The function that's returned puts it back, and counts
+// those that looked clearly different in the screenshot that was loaded meanwhile.
+function unmark(selector, attribute) {
+  const marked = all(selector).map(element => {
+    const box = element.getBoundingClientRect();
+    return { element, box, shades: shadesIn(box), value: element.getAttribute(attribute) };
+  });
+  for (const { element } of marked) element.removeAttribute(attribute);
+
+  return () => {
+    for (const { element, value } of marked) element.setAttribute(attribute, value);
+    return marked.filter(({ box, shades }) => {
+      const changed = shadesIn(box).filter((shade, pixel) => contrastOf([shade, shades[pixel]]) >= 3);
+      return changed.length >= shades.length / 20;
+    }).length;
+  };
+}
