@@ -24,13 +24,61 @@ def expect_legible(tab, selector):
     tab.expect(f"illegibleIn({selector!r})", [])
 
 
-def expect_marked(tab, count, selector, attribute):
-    """So many elements match, and each would look clearly different without this attribute."""
+def expect_marked(tab, count, selector, attribute, blank=""):
+    """So many elements match, and each would look clearly different without its mark."""
     look(tab)
-    tab.run(f"var putBack = unmark({selector!r}, {attribute!r})")
+    tab.run(f"var putBack = unmark({selector!r}, {attribute!r}, {blank!r})")
     look(tab)
     if (found := tab.run("putBack()")) != count:
         sys.exit(f"{found} of {selector} look marked, and {count} should")
+
+
+def count(tab, selector):
+    return tab.run(f"document.querySelectorAll({selector!r}).length")
+
+
+# All that the ordinary look says by a color, a fill or a shadow, and how to take each away.
+MARKS = [
+    ("[aria-current=step]", "aria-current", "false"),
+    (".ladder :is(.won, .lost)", "class", ""),
+    (".too-far circle, .dial path:last-of-type, .chance i i, .possible i", "style", "visibility: hidden"),
+    (".hunch, .legend .halved", "style", "visibility: hidden"),
+    (".truth, .bolts", "style", "visibility: hidden"),
+]
+
+
+def expect_all_clear(tab):
+    if count(tab, "dialog[open]"):
+        return expect_legible(tab, "dialog[open]")
+
+    expect_legible(tab, ".page")
+    for dots, looks in [(".suspect:not(:has(~ .bolts))", "solid"), (".cleared", "hollow")]:
+        tab.expect(f"looksOfDots({dots!r})", [looks] * count(tab, dots))
+    for selector, attribute, blank in MARKS:
+        if marks := count(tab, selector):
+            expect_marked(tab, marks, selector, attribute, blank)
+
+
+def check_every_screen(tab):
+    def check_after(*keys):
+        tab.press(*keys)
+        expect_all_clear(tab)
+
+    check_after()
+    check_after("?")
+    check_after("Escape", "h", "d", "ArrowLeft", "d", "ArrowLeft")
+    tab.deal("LLLR")
+    check_after("h")
+    check_after("d")
+    tab.run("document.querySelector('.ladder button').click()")
+    check_after("p")
+    check_after("Escape", "ArrowLeft", "c")
+    tab.press("n")
+    tab.deal("LLR")
+    check_after()
+    tab.press("n")
+    tab.win_rounds(3)
+    check_after()
 
 
 for theme in ["light", "dark"]:
@@ -51,3 +99,7 @@ for theme in ["light", "dark"]:
         tab.deal("LLLLL")
         tab.expect_text(".commentary", "Hee-haw! Plato chose the right stack, and you lost a pot of 60 coins.")
         expect_legible(tab, ".commentary, .verdict")
+
+    with new_profile() as profile, Tab(profile) as tab:
+        open_fair_one(tab, theme)
+        check_every_screen(tab)

@@ -49,14 +49,14 @@ function looksOfDots(selector) {
   });
 }
 
-// Takes a mark off the elements that have it. The function that's returned puts it back, and counts
-// those that looked clearly different in the screenshot that was loaded meanwhile.
-function unmark(selector, attribute) {
+// Gives an attribute another value, to take a mark away. The function that's returned puts it back,
+// and counts the elements that looked clearly different in the screenshot that was loaded meanwhile.
+function unmark(selector, attribute, blank) {
   const marked = all(selector).map(element => {
     const box = element.getBoundingClientRect();
-    return { element, box, shades: shadesIn(box), value: element.getAttribute(attribute) };
+    return { element, box, shades: shadesIn(box), value: element.getAttribute(attribute) ?? "" };
   });
-  for (const { element } of marked) element.removeAttribute(attribute);
+  for (const { element } of marked) element.setAttribute(attribute, blank);
 
   return () => {
     for (const { element, value } of marked) element.setAttribute(attribute, value);
