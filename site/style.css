@@ -56,3 +56,10 @@ button.chalk:hover { background: #fff2 }
 @media (prefers-reduced-motion: reduce) {
   *, ::before, ::after { animation: none !important; transition: none !important }
 }
+
+/* A high-contrast theme drops backgrounds and shadows, but leaves the colors in a picture alone. */
+@media (forced-colors: active) {
+  :root { --faint-line: color-mix(in srgb, CanvasText 30%, Canvas) }
+  main button, button.gold { border: 1px solid !important }
+  button[aria-disabled="true"] { border-style: dashed !important; color: GrayText !important; opacity: 1 !important }
+}

@@ -15,7 +15,12 @@ def open_fair_one(tab, theme):
     tab.run(pathlib.Path(__file__).with_name("pixels.js").read_text())
 
 
+def settle(tab):
+    tab.run("new Promise(done => requestAnimationFrame(() => requestAnimationFrame(done)))")
+
+
 def look(tab):
+    settle(tab)
     tab.run(f"loadShot({tab.send('Page.captureScreenshot')['data']!r})")
 
 
@@ -24,10 +29,10 @@ def expect_legible(tab, selector):
     tab.expect(f"illegibleIn({selector!r})", [])
 
 
-def expect_marked(tab, count, selector, attribute, blank=""):
+def expect_marked(tab, count, selector, attribute):
     """So many elements match, and each would look clearly different without its mark."""
     look(tab)
-    tab.run(f"var putBack = unmark({selector!r}, {attribute!r}, {blank!r})")
+    tab.run(f"var putBack = unmark({selector!r}, {attribute!r})")
     look(tab)
     if (found := tab.run("putBack()")) != count:
         sys.exit(f"{found} of {selector} look marked, and {count} should")
@@ -37,13 +42,13 @@ def count(tab, selector):
     return tab.run(f"document.querySelectorAll({selector!r}).length")
 
 
-# All that the ordinary look says by a color, a fill or a shadow, and how to take each away.
+# What the ordinary look says by a color, a fill or a shadow, and any attribute that it depends on.
 MARKS = [
-    ("[aria-current=step]", "aria-current", "false"),
-    (".ladder :is(.won, .lost)", "class", ""),
-    (".too-far circle, .dial path:last-of-type, .chance i i, .possible i", "style", "visibility: hidden"),
-    (".hunch, .legend .halved", "style", "visibility: hidden"),
-    (".truth, .bolts", "style", "visibility: hidden"),
+    ("[aria-current=step]", "aria-current"),
+    (".ladder :is(.won, .lost)", "class"),
+    (".too-far circle, .dial path:last-of-type, .chance i i, .possible i", ""),
+    (".hunch, .legend .halved", ""),
+    (".truth, .bolts", ""),
 ]
 
 
@@ -54,14 +59,15 @@ def expect_all_clear(tab):
     expect_legible(tab, ".page")
     for dots, looks in [(".suspect:not(:has(~ .bolts))", "solid"), (".cleared", "hollow")]:
         tab.expect(f"looksOfDots({dots!r})", [looks] * count(tab, dots))
-    for selector, attribute, blank in MARKS:
+    for selector, attribute in MARKS:
         if marks := count(tab, selector):
-            expect_marked(tab, marks, selector, attribute, blank)
+            expect_marked(tab, marks, selector, attribute)
 
 
 def check_every_screen(tab):
     def check_after(*keys):
         tab.press(*keys)
+        settle(tab)
         expect_all_clear(tab)
 
     check_after()

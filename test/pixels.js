@@ -49,17 +49,24 @@ function looksOfDots(selector) {
   });
 }
 
-// Gives an attribute another value, to take a mark away. The function that's returned puts it back,
-// and counts the elements that looked clearly different in the screenshot that was loaded meanwhile.
-function unmark(selector, attribute, blank) {
+// Takes away a mark, which is an attribute or else the whole element. The function that's returned
+// puts it back, and counts those that looked clearly different in the screenshot loaded meanwhile.
+function unmark(selector, attribute) {
   const marked = all(selector).map(element => {
     const box = element.getBoundingClientRect();
-    return { element, box, shades: shadesIn(box), value: element.getAttribute(attribute) ?? "" };
+    return { element, box, shades: shadesIn(box), value: element.getAttribute(attribute) };
   });
-  for (const { element } of marked) element.setAttribute(attribute, blank);
+  for (const { element } of marked) {
+    if (attribute) element.removeAttribute(attribute);
+    else element.style.visibility = "hidden";
+  }
 
   return () => {
-    for (const { element, value } of marked) element.setAttribute(attribute, value);
+    for (const { element, value } of marked) {
+      if (attribute) element.setAttribute(attribute, value);
+      else element.style.visibility = "";
+    }
+
     return marked.filter(({ box, shades }) => {
       const changed = shadesIn(box).filter((shade, pixel) => contrastOf([shade, shades[pixel]]) >= 3);
       return changed.length >= shades.length / 20;

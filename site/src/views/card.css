@@ -17,3 +17,7 @@
 p { margin: 0; font-size: 0.75rem; font-weight: 700; line-height: 1.2; text-align: center; text-wrap: balance }
 
 @keyframes flip { from { transform: perspective(30rem) rotateY(90deg) scale(1.15) } }
+
+@media (forced-colors: active) {
+  .face { outline-offset: -1px }
+}

@@ -58,3 +58,9 @@
 .chance i { display: block; height: 6px }
 .chance > i { overflow: hidden; margin-top: 0.15rem; border-radius: 3px; background: var(--risk) }
 .chance i i { background: var(--safe) }
+
+@media (forced-colors: active) {
+  .dealing:has(.aim-left) .to-left, .dealing:has(.aim-right) .to-right { outline: 3px solid Highlight }
+  .chance > i { outline: 1px solid }
+  .chance i i { background: CanvasText }
+}

@@ -43,3 +43,7 @@ p { margin: 0 }
 @container (width < 21rem) {
   .lead { display: none }
 }
+
+@media (forced-colors: active) {
+  .hunch-slip { outline: 1px solid }
+}

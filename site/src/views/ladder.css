@@ -28,3 +28,9 @@ button::before { content: ""; position: absolute; inset: -6px -1.5px }
   font-size: 0.85rem;
   line-height: 1.35;
 }
+
+@media (forced-colors: active) {
+  li[aria-current] { outline: 4px solid Highlight; outline-offset: -3px }
+  .won, .lost { --ring: Highlight; forced-color-adjust: none; background: CanvasText; color: Canvas }
+  .note { outline: 1px solid }
+}

@@ -17,3 +17,7 @@ li[aria-current="step"] { background: var(--felt); box-shadow: inset 0 0 0 1.5px
   header { grid-template-columns: 1fr auto }
   .lineup { grid-area: 2 / 1 / 3 / 3 }
 }
+
+@media (forced-colors: active) {
+  li[aria-current="step"] { outline: 3px solid Highlight; outline-offset: -3px }
+}

@@ -39,3 +39,9 @@ section:last-of-type { min-height: 5.5rem }
   header { grid-column: span 2 }
   section:nth-of-type(2) { grid-row: span 2 }
 }
+
+@media (forced-colors: active) {
+  .possible, .clues li { outline: 1px solid; outline-offset: -1px }
+  .clues li:last-child { outline-width: 2px }
+  .possible i { background: Highlight; opacity: 1 }
+}

@@ -19,7 +19,10 @@ h2 small { color: var(--faint-ink); font-size: 0.9rem; font-style: italic; font-
 .felt { --ring: var(--gold); display: grid; gap: 0.7rem; padding: 0.7rem clamp(0.6rem, 2vw, 1.25rem) 0.9rem; outline: none }
 .status-line { display: grid; font-size: 1rem; font-weight: 600; line-height: 1.35; text-align: center }
 .status-line p { grid-area: 1 / 1; margin: 0; text-wrap: balance }
-.spacer::before { content: attr(data-sentence); visibility: hidden }
+
+/* A high-contrast theme paints a plate behind a visible paragraph's text, even if that is hidden. */
+.spacer { visibility: hidden }
+.spacer::before { content: attr(data-sentence) }
 
 /* No track's size depends on the advice or the hunch, which change with every move. */
 .controls {

@@ -22,3 +22,10 @@ i { display: inline-block; width: 0.65rem; height: 0.65rem; margin-right: 0.25re
 @container (width < 20rem) {
   .legend { min-height: 4lh }
 }
+
+/* The dots and their legend take the same colors, and keep their red. */
+@media (forced-colors: active) {
+  svg, i { --pen: CanvasText; --faint-ink: CanvasText; --paper: Canvas; --hunch: Canvas; --rule: var(--faint-line); --risk: #f2583a }
+  i { forced-color-adjust: none; color: CanvasText }
+  .thistles, .hay, .carrots { fill: CanvasText }
+}

@@ -10,3 +10,8 @@ text { fill: var(--ink); font-size: 10px; font-weight: 700; text-anchor: middle 
 .edge { stroke: #ff9f8a; stroke-width: 1 }
 .patience { fill: #ff9f8a; font-size: 11px }
 .too-far circle { fill: #ff9f8a }
+
+@media (forced-colors: active) {
+  .caption, .patience { fill: CanvasText }
+  .edge { stroke: CanvasText }
+}
