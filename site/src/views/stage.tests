@@ -1,5 +1,5 @@
 import test_tabs { BoundingBox, BrowserTab, css, wait }
-import ../playing { controls, open_fair_one, text_of }
+import ../playing { controls, deal, open_fair_one, text_of }
 
 with test_tabs
 
@@ -70,4 +70,30 @@ test "no control moves for a pointer that rests on it or presses it, or a card t
     expect tab.count(css(".held.aim-{side}")) == 1
     expect_controls_at(tab, start)
   }
+}
+
+// What a screen reader reads out whenever it changes.
+const live_regions = "[role=status], [role=alert], [aria-live]"
+
+// Presses a key, and returns the texts that it brought to those regions.
+fn announced_after(tab: BrowserTab, key: Str) -> Text {
+  before = tab.texts(css(live_regions))
+  tab.press(key)
+  tab.texts(css(live_regions)).filter(text => not before.has(text)).join(" ")
+}
+
+test "a draw announces the card, and a peek its odds, and neither moves the focus or a control" {
+  set_time_limit(120s)
+  tab = open_fair_one()
+  deal(tab, "LLL")
+  wait(500ms)
+  start = tab.bounding_boxes(css(controls))
+  drawn = announced_after(tab, "d")
+  expect drawn.contains("1 hay, 2 carrots") and not drawn.contains("%")
+  expect tab.is_focused(css(".to-left"))
+  expect_controls_at(tab, start)
+
+  expect announced_after(tab, "p") == "Left is 82% safe, and right is 100% safe."
+  expect tab.is_focused(css(".to-left"))
+  expect_controls_at(tab, start)
 }
