@@ -1,5 +1,6 @@
+import random
 import test_tabs { BoundingBox, BrowserTab, css, wait }
-import ../playing { controls, deal, open_fair_one, text_of }
+import ../playing { controls, deal, open_fair, open_fair_one, text_of }
 
 with test_tabs
 
@@ -96,4 +97,32 @@ test "a draw announces the card, and a peek its odds, and neither moves the focu
   expect announced_after(tab, "p") == "Left is 82% safe, and right is 100% safe."
   expect tab.is_focused(css(".to-left"))
   expect_controls_at(tab, start)
+}
+
+// Each figure that has a percent sign, in order.
+fn percentages(text: Str) -> List<Text> {
+  text.words().list().filter(word => word.contains("%")).map(word => "{word.cut('%').0}")
+}
+
+test "every move is announced, with any card or odds that it shows, and no others" {
+  set_time_limit(120s)
+  seed = each(1..=6)
+  var rng = random.new(seed)
+  keys = ["d", "d", "d", "p", "p", "left", "right", "h", "b", "c", "n"]
+  tab = open_fair(seed)
+  for _ in 0..80 {
+    saved = tab.stored(:unsent, "diary")
+    (old_card, old_odds) = (text_of(tab, ".face p"), text_of(tab, ".chance"))
+    news = announced_after(tab, keys[rng.below(keys.size)])
+    (card, odds) = (text_of(tab, ".face p"), text_of(tab, ".chance"))
+    expect news.is_empty() == (tab.stored(:unsent, "diary") == saved)
+    expect card == old_card or news.contains(card)
+    expect odds == old_odds or percentages(news) == percentages(odds)
+
+    // The status regions keep nothing that the screen lacks. The hunch's figures are on it.
+    standing = text_of(tab, "[role=status]")
+    expect percentages(standing) == percentages(odds)
+    unshown = if card.is_empty() { standing } else { standing.replace(card, "") }
+    expect not ["hay", "carrot", "thistle"].any(food => unshown.contains(food))
+  }
 }
