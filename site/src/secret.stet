@@ -114,3 +114,15 @@ pub proof fn commentary_is_alike(first: Round, second: Round, donkey: Donkey, mo
   claim words.status(donkey, first) == words.status(donkey, second)
   claim identical(tune_for(move, first), tune_for(move, second))
 }
+
+pub proof fn announcements_are_alike(first: Round, second: Round) {
+  require first.looks_like(second)
+  claim words.announcement(first) == words.announcement(second)
+}
+
+// The rounds may have any odds at all, so nobody hears those without paying for a peek.
+pub proof fn only_a_peek_announces_odds(first: Round, second: Round) {
+  require first.card_in_hand() == second.card_in_hand()
+  require not first.has_peeked and not second.has_peeked
+  claim words.announcement(first) == words.announcement(second)
+}

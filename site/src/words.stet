@@ -1,6 +1,7 @@
 // The phrases and sentences in which the page describes a round.
 import ./donkeys { Donkey }
 import ./food { Food, Mix, Tastes }
+import ./odds { odds_for }
 import ./round { Call, Round }
 import ./stacks { Ears, Side }
 
@@ -23,6 +24,14 @@ pub fn status(donkey: Donkey, round: Round) -> Text {
     :banked => "You banked {coins(round.pot)}, and {donkey.title} is still thinking it over."
     :walked => "Hee-haw! {donkey.title} chose the {round.ears().name} stack, and you lost a pot of {coins(round.turns.sum(turn => turn.coins))}."
   }
+}
+
+// What a screen reader is told of the card in hand: its food, or after a peek its odds.
+pub fn announcement(round: Round) -> Text {
+  card = round.card_in_hand() else return ""
+  if not round.has_peeked { return "You drew {card.describe()}." }
+  (left, right) = (odds_for(round, card, :left), odds_for(round, card, :right))
+  "Left is {left.percent()}% safe, and right is {right.percent()}% safe."
 }
 
 // Every status that can show before the round is over.

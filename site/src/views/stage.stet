@@ -22,6 +22,8 @@ pub view Stage() {
     <Scene donkey={game.donkey} round={game.round} on.choose={game.play(:move(:place(value)))}/>
     <Crib round={game.round}/>
     <div class="felt" tabindex="-1">
+      // This comes first, so that the card is read out before the question about it.
+      <p class="sr-only" role="status">{words.announcement(game.round)}</p>
       <StatusLine/>
       if game.round.revealed_tastes() is some(tastes) {
         <Verdict tastes={tastes}/>
