@@ -72,7 +72,8 @@ async function pressEverything({ contentDocument, contentWindow }) {
     page.dispatchEvent(new contentWindow.KeyboardEvent("keydown", { key, bubbles: true }));
   }
 
-  for (const control of page.querySelectorAll("main button, footer button, .cart, .entry")) {
+  const controls = 'button:not([aria-label="How to play"]), .cart, .entry';
+  for (const control of page.querySelectorAll(controls)) {
     control.dispatchEvent(new contentWindow.MouseEvent("click", { bubbles: true }));
   }
 
