@@ -2,7 +2,7 @@ import json
 import random
 import test_tabs { css, open_tab }
 import ./fair { steps_to_the_end }
-import ./playing { deal, leave_verdict, open_fair, open_fair_one, play_fair, text_of }
+import ./playing { deal, hunch_of, leave_verdict, open_fair, open_fair_one, play_fair, text_of }
 
 with test_tabs
 
@@ -168,6 +168,15 @@ test "leaving a fair that's under way asks first" {
   expect text_of(tab, ".pot text") == "0" and tab.address() != "/?fair=1"
 }
 
+test "a hunch alone puts a fair under way, and staying keeps it" {
+  tab = open_fair_one()
+  tab.press("h")
+  tab.click("New fair")
+  expect tab.is_visible("Leave this fair unfinished?")
+  tab.click("Stay")
+  expect hunch_of(tab) == "−2 −2 −2"
+}
+
 test "pressing New fair twenty times doesn't lose a fair that has moves" {
   set_time_limit(120s)
   tab = open_fair_one()
@@ -217,6 +226,14 @@ test "a friend's link deals the same fair from its start" {
   friend = open_fair_one(browser: "friend")
   friend.click("Draw a card")
   expect text_of(friend, ".face p") == "1 carrot"
+}
+
+test "the last fair has a link too, and the page says that it was copied" {
+  tab = open_fair(999_999)
+  expect text_of(tab, "footer span") == "Fair no. 999999"
+  tab.click("Challenge a friend")
+  expect tab.copied()?.ends_with("?fair=999999") == true
+  expect tab.is_visible("Link copied. It deals the same donkeys and cards.")
 }
 
 test "the link that's copied after Back is for the fair on the screen" {

@@ -1,5 +1,5 @@
 import test_tabs { css }
-import ../playing { deal, open_fair_one, text_of }
+import ../playing { deal, open_fair_one, play_fair, text_of }
 
 with test_tabs
 
@@ -56,4 +56,23 @@ test "the true tastes are ringed, in the right place, once the round is over" {
   expect tab.attribute(ringed, "transform") == "translate(79 78)"
   expect text_of(tab, `.grids svg:nth-child(2) :is(.thistles, [x="79"], [y="81"])`)
     == "thistles −1 | −1 | 2"
+}
+
+test "the legend explains a peek's red sides, and after a walk the hollow dots and the ring" {
+  set_time_limit(120s)
+  tab = open_fair_one()
+  play_fair(tab, ["L", "L"])
+  deal(tab, "LLLL")
+  for key in ["d", "p"] { tab.press(key) }
+  expect tab.is_visible("You peeked, so this card pays 15 coins.")
+  expect tab.has_text(css(".legend"), "Walks if the card goes on a red side.")
+
+  tab.press("left")
+  expect text_of(tab, ".bray, .tally") == "Hee-haw! | 7 of 216 tastes fit the ears"
+  expect tab.texts(css(".legend > span")) == [
+    "Hay goes across, and carrots go up.",
+    "4 could be true.",
+    "3 would have walked at another time.",
+    "The true one.",
+  ]
 }

@@ -66,6 +66,34 @@ test "a timid fair loses to Buridan, and another starts afresh" {
   expect text_of(tab, ".stage h2") == "Clover has all day"
 }
 
+test "a fair that matches Buridan's purse is a tie" {
+  set_time_limit(120s)
+  tab = open_fair_one()
+  deal(tab, "LLLLRLRRRL")
+  expect text_of(tab, ".deck") == "No cards left"
+  for key in ["h", "c"] { tab.press(key) }
+  leave_verdict(tab)
+  play_fair(tab, ["LLLLL", "L", "LLLLR", "L"])
+  expect text_of(tab, ".lineup strong") == "+220 | +60 | +6 | +150 | +16"
+  expect text_of(tab, ".rosette text, .results h2") == "Tie | The judges can’t decide"
+  expect text_of(tab, ".totals") == "You banked 452 coins to his 452, on the same cards."
+}
+
+test "the results can be closed and opened again, and a finished fair is left without asking" {
+  set_time_limit(120s)
+  tab = open_fair_one()
+  play_fair(tab, ["L", "L", "L", "L", "L"])
+  tab.click("Close")
+  expect tab.count(css("dialog")) == 0
+  expect text_of(tab, ".purse strong, .secret h3") == "38 | Duchess’s secret tastes"
+  tab.press("n")
+  expect text_of(tab, ".totals") == "You banked 38 coins to his 452, on the same cards."
+
+  for button in ["Close", "New fair"] { tab.click(button) }
+  expect tab.count(css("dialog[open]")) == 0 and tab.address() != "/?fair=1"
+  expect text_of(tab, ".purse strong, .best") == "0 | Your best: 38 coins"
+}
+
 test "Buridan's scores aren't cut off on a phone" {
   set_time_limit(120s)
   tab = open_fair_one()
