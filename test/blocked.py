@@ -3,14 +3,13 @@
 import json
 import pathlib
 
-from chromium import new_profile
-from devtools import Tab
+from chromium import new_profile, open_tab
 
 with new_profile() as profile:
     settings = pathlib.Path(profile, "Default", "Preferences")
     settings.parent.mkdir()
     settings.write_text(json.dumps({"profile": {"default_content_setting_values": {"cookies": 2}}}))
-    with Tab(profile) as tab:
+    with open_tab(profile) as tab:
         tab.visit("/?fair=1")
         tab.deal("L")
         tab.press("b")

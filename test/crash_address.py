@@ -3,8 +3,7 @@
 import shutil
 import time
 
-from chromium import new_profile
-from devtools import Tab
+from chromium import new_profile, open_tab
 
 
 def crash_in_fair_two(tab):
@@ -19,14 +18,14 @@ def crash_in_fair_two(tab):
 def expect_opens(crashed, address, number, shown):
     with new_profile() as profile:
         shutil.copytree(crashed, profile, symlinks=True, dirs_exist_ok=True)
-        with Tab(profile) as tab:
+        with open_tab(profile) as tab:
             tab.visit(address)
             tab.expect_text(".lineup [aria-current=step] span, .purse strong, .pot text", shown)
             tab.expect("location.search", f"?fair={number}")
 
 
 with new_profile() as profile:
-    with Tab(profile) as tab:
+    with open_tab(profile) as tab:
         tab.visit("/?fair=1")
         tab.deal("L")
         crash_in_fair_two(tab)
@@ -36,7 +35,7 @@ with new_profile() as profile:
 
 # This crash takes the whole diary out of localStorage.
 with new_profile() as profile:
-    with Tab(profile) as tab:
+    with open_tab(profile) as tab:
         tab.visit("/")
         tab.run("document.querySelector('[aria-label=\"Turn the sound off\"]').click()")
         crash_in_fair_two(tab)

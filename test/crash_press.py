@@ -2,11 +2,10 @@
 """Checks that a key that's held down as the page reopens after a crash costs no saved play."""
 import time
 
-from chromium import new_profile
-from devtools import Tab
+from chromium import new_profile, open_tab
 
 with new_profile() as profile:
-    with Tab(profile) as tab:
+    with open_tab(profile) as tab:
         tab.visit("/?fair=1")
         tab.deal("L")
         # Chromium writes localStorage five seconds after its first change, and then not for a minute.
@@ -19,13 +18,13 @@ with new_profile() as profile:
         tab.expect_text(".purse strong, .best", "2 | Your best: 38 coins")
         time.sleep(10)
 
-    with Tab(profile) as tab:
+    with open_tab(profile) as tab:
         tab.start_loading("/?fair=1")
-        while not tab.run("document.querySelector('main') !== null"):
-            tab.press("d")
+        while not tab.count("main"):
+            tab.try_key("d")
         end = time.monotonic() + 2
         while time.monotonic() < end:
-            tab.press("d")
+            tab.try_key("d")
 
         tab.expect_text(".purse strong, .best", "38 | Your best: 38 coins")
         for number, purse in [(1, 38), (2, 2)]:

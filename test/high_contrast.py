@@ -1,22 +1,21 @@
 #!/usr/bin/env python3
 """Checks by screenshots that the page can be read in a light and a dark high-contrast theme."""
-import pathlib
 import sys
 
-from chromium import new_profile
-from devtools import Tab
+from chromium import open_tab
 
 
 def open_fair_one(tab, theme):
     media = {"forced-colors": "active", "prefers-color-scheme": theme, "prefers-reduced-motion": "reduce"}
     tab.send("Emulation.setEmulatedMedia", features=[{"name": k, "value": v} for k, v in media.items()])
-    tab.send("Emulation.setDeviceMetricsOverride", width=1366, height=768, deviceScaleFactor=1, mobile=False)
+    tab.resize(1366, 768)
+    tab.add_scripts("pixels.js")
     tab.visit("/?fair=1")
-    tab.run(pathlib.Path(__file__).with_name("pixels.js").read_text())
 
 
 def settle(tab):
-    tab.run("new Promise(done => requestAnimationFrame(() => requestAnimationFrame(done)))")
+    tab.next_frame()
+    tab.next_frame()
 
 
 def look(tab):
@@ -38,10 +37,6 @@ def expect_marked(tab, count, selector, attribute):
         sys.exit(f"{found} of {selector} look marked, and {count} should")
 
 
-def count(tab, selector):
-    return tab.run(f"document.querySelectorAll({selector!r}).length")
-
-
 # What the ordinary look says by a color, a fill or a shadow, and any attribute that it depends on.
 MARKS = [
     ("[aria-current=step]", "aria-current"),
@@ -53,14 +48,14 @@ MARKS = [
 
 
 def expect_all_clear(tab):
-    if count(tab, "dialog[open]"):
+    if tab.count("dialog[open]"):
         return expect_legible(tab, "dialog[open]")
 
     expect_legible(tab, ".page")
     for dots, looks in [(".suspect:not(:has(~ .bolts))", "solid"), (".cleared", "hollow")]:
-        tab.expect(f"looksOfDots({dots!r})", [looks] * count(tab, dots))
+        tab.expect(f"looksOfDots({dots!r})", [looks] * tab.count(dots))
     for selector, attribute in MARKS:
-        if marks := count(tab, selector):
+        if marks := tab.count(selector):
             expect_marked(tab, marks, selector, attribute)
 
 
@@ -76,7 +71,7 @@ def check_every_screen(tab):
     tab.deal("LLLR")
     check_after("h")
     check_after("d")
-    tab.run("document.querySelector('.ladder button').click()")
+    tab.click(".ladder button")
     check_after("p")
     check_after("Escape", "ArrowLeft", "c")
     tab.press("n")
@@ -88,7 +83,7 @@ def check_every_screen(tab):
 
 
 for theme in ["light", "dark"]:
-    with new_profile() as profile, Tab(profile) as tab:
+    with open_tab() as tab:
         open_fair_one(tab, theme)
         tab.deal("LLLLLR")
         status = "The ears lean right, so that stack seems better. Bank, or draw again?"
@@ -106,6 +101,6 @@ for theme in ["light", "dark"]:
         tab.expect_text(".commentary", "Hee-haw! Plato chose the right stack, and you lost a pot of 60 coins.")
         expect_legible(tab, ".commentary, .verdict")
 
-    with new_profile() as profile, Tab(profile) as tab:
+    with open_tab() as tab:
         open_fair_one(tab, theme)
         check_every_screen(tab)

@@ -2,8 +2,7 @@
 """Checks that a pinch zooms the page, even on the card in hand, which a page test can't see."""
 import time
 
-from chromium import new_profile
-from devtools import Tab
+from chromium import open_tab
 
 UNZOOMABLE = """[...document.querySelectorAll("*")]
   .filter(it => !/auto|manipulation|pinch-zoom/.test(getComputedStyle(it).touchAction))
@@ -19,7 +18,7 @@ def slide_on_card(tab, *paths):
     """Each finger's path is from and to so many pixels right of the card's middle."""
     tab.run("document.querySelector('.held').scrollIntoView({ block: 'center' })")
     time.sleep(0.5)
-    box = tab.run("document.querySelector('.held').getBoundingClientRect().toJSON()")
+    box = tab.box_of(".held")
     x, y = box["x"] + box["width"] / 2, box["y"] + box["height"] / 2 - tab.run("visualViewport.offsetTop")
     for count in range(len(paths)):
         touch(tab, "touchStart", *[(x + start, y) for start, _ in paths[: count + 1]])
@@ -29,8 +28,8 @@ def slide_on_card(tab, *paths):
 
 
 for first in [-1, 1]:
-    with new_profile() as profile, Tab(profile) as tab:
-        tab.send("Emulation.setDeviceMetricsOverride", width=390, height=664, deviceScaleFactor=2, mobile=True)
+    with open_tab() as tab:
+        tab.resize(390, 664, is_phone=True)
         tab.send("Emulation.setTouchEmulationEnabled", enabled=True, maxTouchPoints=5)
         tab.visit("/?fair=1")
         tab.win_rounds(2)
