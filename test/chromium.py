@@ -141,6 +141,15 @@ class Tab:
         self.start_loading(address)
         self.wait_for("main:not([aria-busy=true])")
 
+    def leave_game(self):
+        """Goes to a page that shares the game's storage, and does nothing with it."""
+        self.start_loading("/icon.svg")
+        self.expect("location.pathname", "/icon.svg")
+
+    def erase_storage(self):
+        self.leave_game()
+        self.send("Storage.clearDataForOrigin", origin=site(), storageTypes="all")
+
     def run(self, script):
         reply = self.send("Runtime.evaluate", expression=script, awaitPromise=True, returnByValue=True)
         if "exceptionDetails" in reply:

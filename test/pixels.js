@@ -1,5 +1,5 @@
 // Measures screenshots of the page that it runs in. A computed color doesn't say what a forced
-// theme really paints, or what covers it.
+// theme really paints, or what covers it. It needs contrast.js.
 const all = selector => [...document.querySelectorAll(selector)];
 
 let shot;
@@ -10,17 +10,11 @@ async function loadShot(base64) {
   shot.drawImage(bitmap, 0, 0);
 }
 
-// WCAG's relative luminance of each pixel in a box, plus the 0.05 that its ratio adds.
+// The shade of each pixel in a box.
 function shadesIn({ x, y, width, height }) {
   const { data } = shot.getImageData(x, y, Math.max(width, 1), Math.max(height, 1));
-  const linear = part => (part <= 0.04045 ? part / 12.92 : ((part + 0.055) / 1.055) ** 2.4);
-  return Array.from({ length: data.length / 4 }, (_, pixel) => {
-    const [red, green, blue] = [0, 1, 2].map(part => linear(data[4 * pixel + part] / 255));
-    return 0.2126 * red + 0.7152 * green + 0.0722 * blue + 0.05;
-  });
+  return Array.from({ length: data.length / 4 }, (_, pixel) => shadeOf(data.subarray(4 * pixel)));
 }
-
-const contrastOf = shades => shades.reduce((a, b) => Math.max(a, b)) / shades.reduce((a, b) => Math.min(a, b));
 
 // The texts in these elements that don't stand out, apart from those that are meant to be unseen.
 function illegibleIn(selector) {
