@@ -32,6 +32,14 @@ class Handler(http.server.SimpleHTTPRequestHandler):
         self.directory = os.getcwd() if is_source else os.environ["SITE"]
         return super().translate_path(path)
 
+    def do_GET(self):
+        if self.path != "/blank":
+            return super().do_GET()
+        self.send_response(200)
+        self.send_header("Content-Type", "text/html")
+        self.end_headers()
+        self.wfile.write(b"<!doctype html><body>")
+
     def do_POST(self):
         problem = self.rfile.read(int(self.headers["Content-Length"])).decode()
         self.send_response(204)
@@ -116,6 +124,7 @@ class Browser:
 class Tab:
     def __init__(self, browser):
         self.browser = browser
+        self.context = {}
         target = browser.send("Target.createTarget", {"url": "about:blank"})
         self.session = browser.send("Target.attachToTarget", {"flatten": True, **target})
         self.send("Page.enable")
@@ -127,34 +136,50 @@ class Tab:
         device = {"deviceScaleFactor": 2 if is_phone else 1, "mobile": is_phone}
         self.send("Emulation.setDeviceMetricsOverride", width=width, height=height, **device)
 
-    def add_scripts(self, *names):
-        """Loads these files of test/ into each page that the tab opens from now on."""
-        for name in names:
-            source = pathlib.Path(__file__).with_name(name).read_text(encoding="utf-8")
-            self.send("Page.addScriptToEvaluateOnNewDocument", source=source)
-
     def start_loading(self, address):
+        self.context = {}
         self.send("Page.navigate", url=site() + address)
 
     def visit(self, address):
-        """Opens the game, and waits until it can be played."""
         self.start_loading(address)
+        self.wait_until_playable()
+
+    def visit_in_frame(self, address):
+        """Plays in a frame, which unlike the window can be resized without waiting for a paint."""
+        self.leave_game()
+        self.run(f"""new Promise(onload => document.body.append(
+          Object.assign(document.createElement("iframe"), {{ onload, src: {address!r}, style: "border: 0" }})
+        )).then(() => frames[0].focus())""")
+        [child] = self.send("Page.getFrameTree")["frameTree"]["childFrames"]
+        world = self.send("Page.createIsolatedWorld", frameId=child["frame"]["id"])
+        self.context = {"contextId": world["executionContextId"]}
+        self.wait_until_playable()
+
+    def wait_until_playable(self):
         self.wait_for("main:not([aria-busy=true])")
 
     def leave_game(self):
         """Goes to a page that shares the game's storage, and does nothing with it."""
-        self.start_loading("/icon.svg")
-        self.expect("location.pathname", "/icon.svg")
+        self.start_loading("/blank")
+        self.expect("location.pathname + ' ' + document.readyState", "/blank complete")
 
     def erase_storage(self):
+        """Leaves the game with nothing saved, and with the sound off, which makes long play quicker."""
         self.leave_game()
         self.send("Storage.clearDataForOrigin", origin=site(), storageTypes="all")
+        self.run("localStorage.sound = 'false'")
 
     def run(self, script):
-        reply = self.send("Runtime.evaluate", expression=script, awaitPromise=True, returnByValue=True)
+        options = {"awaitPromise": True, "returnByValue": True, **self.context}
+        reply = self.send("Runtime.evaluate", expression=script, **options)
         if "exceptionDetails" in reply:
             sys.exit(reply["result"]["description"])
         return reply["result"].get("value")
+
+    def add_scripts(self, *names):
+        """Runs these files of test/ in the page that's open."""
+        for name in names:
+            self.run(pathlib.Path(__file__).with_name(name).read_text(encoding="utf-8"))
 
     def count(self, selector):
         return self.run(f"document.querySelectorAll({selector!r}).length")

@@ -9,8 +9,8 @@ def open_fair_one(tab, theme):
     media = {"forced-colors": "active", "prefers-color-scheme": theme, "prefers-reduced-motion": "reduce"}
     tab.send("Emulation.setEmulatedMedia", features=[{"name": k, "value": v} for k, v in media.items()])
     tab.resize(1366, 768)
-    tab.add_scripts("contrast.js", "pixels.js")
     tab.visit("/?fair=1")
+    tab.add_scripts("contrast.js", "pixels.js")
 
 
 def settle(tab):

@@ -13,8 +13,8 @@ with open_tab() as tab:
     # A damaged diary brings up a toast.
     tab.leave_game()
     tab.run("localStorage.diary = 'hee-haw'")
-    tab.add_scripts("contrast.js", "legible.js")
     tab.visit("/?fair=1")
+    tab.add_scripts("contrast.js", "legible.js")
     tab.wait_for(".toast")
     for kind in ["info", "success", "error", "warning"]:
         tab.run(f"document.querySelector('.toast').dataset.kind = {kind!r}; expectAllLegible()")
