@@ -9,7 +9,6 @@ import http.server
 import json
 import os
 import pathlib
-import queue
 import shutil
 import signal
 import subprocess
@@ -23,15 +22,8 @@ SIDE_KEYS = {"L": "ArrowLeft", "R": "ArrowRight"}
 # These add one card, bank it, and go on to the next donkey.
 ONE_CARD_ROUND = ["d", "ArrowLeft", "b", "n"]
 
-verdicts = queue.Queue()
-
 
 class Handler(http.server.SimpleHTTPRequestHandler):
-    def translate_path(self, path):
-        is_source = path.startswith(("/test/", "/site/src/"))
-        self.directory = os.getcwd() if is_source else os.environ["SITE"]
-        return super().translate_path(path)
-
     def do_GET(self):
         if self.path != "/blank":
             return super().do_GET()
@@ -40,12 +32,6 @@ class Handler(http.server.SimpleHTTPRequestHandler):
         self.end_headers()
         self.wfile.write(b"<!doctype html><body>")
 
-    def do_POST(self):
-        problem = self.rfile.read(int(self.headers["Content-Length"])).decode()
-        self.send_response(204)
-        self.end_headers()
-        verdicts.put(problem)
-
     def log_message(self, *args):
         pass
 
@@ -53,7 +39,8 @@ class Handler(http.server.SimpleHTTPRequestHandler):
 @functools.cache
 def site():
     """The built site's address. It's served from the first call until the script ends."""
-    server = http.server.ThreadingHTTPServer(("127.0.0.1", 0), Handler)
+    handler = functools.partial(Handler, directory=os.environ["SITE"])
+    server = http.server.ThreadingHTTPServer(("127.0.0.1", 0), handler)
     threading.Thread(target=server.serve_forever, daemon=True).start()
     return f"http://127.0.0.1:{server.server_port}"
 
@@ -237,24 +224,3 @@ class Tab:
 
     def win_rounds(self, count):
         self.press(*ONE_CARD_ROUND * count)
-
-
-def problem_at(address, profile):
-    browser = subprocess.Popen(
-        chromium_command(profile) + [address], stderr=subprocess.DEVNULL, start_new_session=True
-    )
-    try:
-        return verdicts.get(timeout=120)
-    except queue.Empty:
-        return f"{address} gave no verdict within two minutes."
-    finally:
-        os.killpg(browser.pid, signal.SIGKILL)
-        browser.wait()
-
-
-def check(*pages):
-    """Opens each page with the same profile, kills Chromium after each, and exits at a problem."""
-    with new_profile() as profile:
-        for page in pages:
-            if problem := problem_at(f"{site()}/test/{page}", profile):
-                sys.exit(problem)
