@@ -1,30 +1,17 @@
 // The fair that's being played.
 import router
-import storage
-import widgets/toasts
 import ./buridan { Scorecard }
-import ./diary { Diary, is_intact }
+import ./diary { Diary }
 import ./fair { Fair, FairNumber, Step, fair_count }
 import ./hunch { next_hunch }
 import ./round { Move }
+import ./saves { saved_play, warn_of_damage }
 import ./sound
 import ./tunes { tune_for }
 
 pub type Sheet = help | results
 
-const diary_key = "diary"
-
-// Earlier versions of the page kept the diary here. It's carried over by the first save.
-live earlier = storage.slot(diary_key, Diary(), from_text: Diary.salvage)
-
-// This is the only area that outlasts a browser's crash.
-live saved = storage.slot(
-  diary_key,
-  @earlier.value,
-  from_text: Diary.salvage,
-  area: :unsent,
-  on.outside_change: follow_other_tab(),
-)
+live saved = saved_play(on.outside_change: follow_other_tab())
 
 pub var current = opening_fair()
 pub var sheet: Sheet? = none
@@ -32,7 +19,7 @@ pub var sheet: Sheet? = none
 // After a crash the diary is out of date for a moment, and a save would make it so for good.
 var is_diary_back = false
 
-pub live best = @saved.value.best
+pub live best = @saved.diary.best
 pub live round = @current.round
 pub live donkey = @current.donkey
 live number = @current.number
@@ -56,22 +43,11 @@ task show_number {
   router.replace("?fair={@number}")
 }
 
-// Nothing tells a page that a crash took nothing. But a file is read only once :unsent has put back
-// what it can, and the read ends even where storage is refused. test/reopening.py checks the order.
 task wait_for_diary {
-  _ = await Storage.get_file(diary_key)
-  @saved.read_again()
+  await @saved.wait_until_back()
   @current = opening_fair(dealt: @number)
   @is_diary_back = true
   warn_of_damage()
-}
-
-// The earlier diary is never rewritten, so its damage counts only until it's been carried over.
-fn warn_of_damage() {
-  text = Storage.get(:unsent, diary_key) else Storage.get(:local, diary_key) else return
-  if not is_intact(text) {
-    toasts.show("Some saved play couldn’t be read.", kind: :warning, duration: 10s)
-  }
 }
 
 // Whether the saved play is back. Until it is, the fair on the screen can only be looked at.
@@ -89,7 +65,7 @@ pub fn play(step: Step) {
   // The copy comes first, because reading the diary again may itself move the fair on.
   var on_screen = @current
   @saved.read_again()
-  if take_missed_steps(edit on_screen, @saved.value) {
+  if take_missed_steps(edit on_screen, @saved.diary) {
     @current = on_screen
     return
   }
@@ -118,14 +94,14 @@ pub fn start_new_fair() {
 
 // The linked fair, or else the latest. With neither, the page keeps the one that it first dealt.
 fn opening_fair(dealt: FairNumber? = none) -> Fair {
-  chosen = linked_number() else @saved.value.latest_number() else dealt else random_number()
-  @saved.value.resume(chosen)
+  chosen = linked_number() else @saved.diary.latest_number() else dealt else random_number()
+  @saved.diary.resume(chosen)
 }
 
-fn save(played: Fair) { @saved.change(it => it.record(played)) }
+fn save(played: Fair) { @saved.record(played) }
 
 // The diary may have lost this fair, or have an older copy, so the fair is never rebuilt from it.
-fn follow_other_tab() { @current.catch_up(@saved.value.steps_of(@number)) }
+fn follow_other_tab() { @current.catch_up(@saved.diary.steps_of(@number)) }
 
 // A tab that's been asleep may not have heard of another's saves. Returns whether it was behind.
 // It's passed the fair and the diary because the prover can't take a claim on those vars.
@@ -151,6 +127,6 @@ fn unplayed_number() -> FairNumber {
   @saved.read_again()
   loop {
     candidate = random_number()
-    if candidate != @number and @saved.value.steps_of(candidate).is_empty() { return candidate }
+    if candidate != @number and @saved.diary.steps_of(candidate).is_empty() { return candidate }
   }
 }
