@@ -4,6 +4,7 @@ import widgets/tooltips
 import ./fair { Fair }
 import ./game
 import ./keys
+import ./links
 import ./sound
 import ./views/fair_bar { FairBar }
 import ./views/help { Help }
@@ -23,6 +24,14 @@ claim before game.save(_) { game.is_ready returned true }
 // A fair that's under way is left only if the player agrees.
 claim before game.start_new_fair() {
   Fair.is_under_way returned false or dialog.confirm returned true
+}
+
+// Until the game is ready its fair may be a wrong guess at the latest, which mustn't become a link.
+task keep_address {
+  run while game.is_ready()
+  restart on game.number, links.linked_number()
+
+  links.show_in_address(game.number)
 }
 
 view Page() {

@@ -1,9 +1,9 @@
 // The fair that's being played.
-import router
 import ./buridan { Scorecard }
 import ./diary { Diary }
 import ./fair { Fair, FairNumber, Step, fair_count }
 import ./hunch { next_hunch }
+import ./links { linked_number }
 import ./round { Move }
 import ./saves { saved_play, warn_of_damage }
 import ./sound
@@ -22,7 +22,7 @@ var is_diary_back = false
 pub live best = @saved.diary.best
 pub live round = @current.round
 pub live donkey = @current.donkey
-live number = @current.number
+pub live number = @current.number
 
 pub live next_hunch_move = Move.choose_hunch(next_hunch(@round))
 
@@ -33,15 +33,6 @@ pub live rival_rounds = @rival.revealed_in(@current)
 
 // The results give away every round, so they're open only once the fair is over.
 tested claim if @sheet == :results { @current.is_over() }
-
-// The address names the fair, so that it can be reloaded or sent to a friend. Until the diary is
-// back, that would turn a guess at the latest fair into a link to it.
-task show_number {
-  run while @is_diary_back
-  restart on @number, linked_number()
-
-  router.replace("?fair={@number}")
-}
 
 task wait_for_diary {
   await @saved.wait_until_back()
@@ -118,8 +109,6 @@ fn take_missed_steps(edit fair: Fair, diary: Diary) -> Bool {
   fair.catch_up(diary.steps_of(fair.number))
   fair.steps.size > shown
 }
-
-fn linked_number() -> FairNumber? { FairNumber.of(try router.query("fair")?.to_int()) }
 
 fn random_number() -> FairNumber { 1 + Random.below(fair_count) }
 

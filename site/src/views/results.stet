@@ -4,6 +4,7 @@ import extra/data_table
 import widgets/dialog
 import ../donkeys { Donkey }
 import ../game
+import ../links
 import ../words { coins, outcome }
 import ./fair_bar
 
@@ -35,7 +36,7 @@ pub view Results() {
         <button class="gold" autofocus on.click={fair_bar.ask_for_new_fair()}>
           "Play another fair"
         </button>
-        <button on.click={fair_bar.copy_link()}>"Challenge a friend"</button>
+        <button on.click={links.copy_link(game.number)}>"Challenge a friend"</button>
         <button class="ghost" on.click={game.close_sheet()}>"Close"</button>
       </footer>
     </div>
