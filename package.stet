@@ -11,4 +11,7 @@ limits site
   only site/src/buridan may use site/src/fair.deal_round
   only site/src/fair may use site/src/cards.deal_deck, random.stream
 
+  // player.ask is where a press waits for the saved play, so nothing may go round it.
+  only site/src/player may use site/src/game.play, site/src/game.start_new_fair
+
 ui site/

@@ -5,6 +5,8 @@ import ./fair { Fair }
 import ./game
 import ./keys
 import ./links
+import ./player
+import ./sheets
 import ./sound
 import ./views/fair_bar { FairBar }
 import ./views/help { Help }
@@ -39,11 +41,11 @@ view Page() {
     <Masthead/>
     <main aria-busy={not game.is_ready()}>
       <Stage/>
-      <NotebookPage round={game.round} on.move={game.play(:move(value))}/>
+      <NotebookPage round={game.round} on.move={player.ask(:move(value))}/>
     </main>
     <FairBar/>
-    if game.sheet == :help { <Help/> }
-    if game.sheet == :results { <Results/> }
+    if sheets.open == :help { <Help/> }
+    if sheets.open == :results { <Results/> }
     <dialog.ConfirmDialog/>
     <toasts.ToastList/>
     <tooltips.Tooltips/>

@@ -9,12 +9,9 @@ import ./saves { saved_play, warn_of_damage }
 import ./sound
 import ./tunes { tune_for }
 
-pub type Sheet = help | results
-
 live saved = saved_play(on.outside_change: follow_other_tab())
 
 pub var current = opening_fair()
-pub var sheet: Sheet? = none
 
 // After a crash the diary is out of date for a moment, and a save would make it so for good.
 var is_diary_back = false
@@ -31,9 +28,6 @@ live rival = Scorecard(@number)
 // Buridan's rounds, with just the donkeys whose secrets are out.
 pub live rival_rounds = @rival.revealed_in(@current)
 
-// The results give away every round, so they're open only once the fair is over.
-tested claim if @sheet == :results { @current.is_over() }
-
 task wait_for_diary {
   await @saved.wait_until_back()
   @current = opening_fair(dealt: @number)
@@ -46,12 +40,9 @@ pub fn is_ready() -> Bool { @is_diary_back }
 
 pub fn play(step: Step) {
   // A step that's allowed is taken and saved, unless it was chosen from an out-of-date screen.
-  claim is_ready returned false
-    or take_missed_steps returned true
+  claim take_missed_steps returned true
     or Fair.allows(step: step) returned false
     or (Fair.play(step: step) called and save called)
-
-  if not is_ready() { return }
 
   // The copy comes first, because reading the diary again may itself move the fair on.
   var on_screen = @current
@@ -67,20 +58,9 @@ pub fn play(step: Step) {
   if step is :move(move) { sound.play(tune_for(move, @current.round)) }
 }
 
-// Goes from a finished round to the next donkey, or after the last one to the results.
-pub fn go_on() {
-  if not is_ready() { return }
-  if @current.is_over() { @sheet = :results } else { play(:next_donkey) }
-}
-
-pub fn show_help() { @sheet = :help }
-
-pub fn close_sheet() { @sheet = none }
-
 pub fn start_new_fair() {
   @current = Fair(unplayed_number())
   save(@current)
-  close_sheet()
 }
 
 // The linked fair, or else the latest. With neither, the page keeps the one that it first dealt.

@@ -2,6 +2,7 @@
 import icons { Icon }
 import ../game
 import ../odds { odds_for_next_card }
+import ../player
 import ../words { coins }
 
 pub view Advice() {
@@ -9,7 +10,7 @@ pub view Advice() {
     if game.round.has_peeked {
       <p>"You peeked, so this card pays {coins(game.round.pay())}."</p>
     } else if game.round.allows(:peek) {
-      <button class="peek" on.click={game.play(:move(:peek))}>
+      <button class="peek" on.click={player.ask(:move(:peek))}>
         <Icon name={icons.eye}/>"Peek at odds"
       </button>
       <p>"Peeking halves this card’s pay of {coins(game.round.pay())}."</p>

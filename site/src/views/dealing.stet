@@ -6,6 +6,7 @@ import ../cards { card_sizes }
 import ../food { Mix }
 import ../game
 import ../odds { odds_for }
+import ../player
 import ../stacks { Side }
 import ./card { Card }
 
@@ -42,7 +43,7 @@ view HeldCard(card: Mix) {
   }
 
   fn let_go() {
-    if @aim is some(side) { game.play(:move(:place(side))) }
+    if @aim is some(side) { player.ask(:move(:place(side))) }
     put_back()
   }
 
@@ -72,7 +73,7 @@ view Deck() {
     aria-label="Draw a card"
     aria-describedby="next-card"
     aria-disabled={not game.round.allows(:draw)}
-    on.click={game.play(:move(:draw))}
+    on.click={player.ask(:move(:draw))}
   >
     if card_sizes.get(game.round.turns.size) is some(size) {
       <span>
@@ -89,7 +90,7 @@ view SideButton(side: Side) {
   <button
     class="plain side-button to-{side.name}"
     aria-disabled={not game.round.allows(:place(side))}
-    on.click={game.play(:move(:place(side)))}
+    on.click={player.ask(:move(:place(side)))}
   >
     <Icon name={if side == :left { icons.arrow_big_left } else { icons.arrow_big_right }}/>
     <strong>"Add {side.name}"</strong>

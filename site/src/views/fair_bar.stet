@@ -1,8 +1,8 @@
 // The foot of the page, which is about the fair as a whole.
 import icons { Icon }
-import widgets/dialog
 import ../game
 import ../links
+import ../player
 import ../words { coins }
 
 pub view FairBar() {
@@ -12,24 +12,8 @@ pub view FairBar() {
     <button class="chalk small" on.click={links.copy_link(game.number)}>
       <Icon name={icons.link}/>"Challenge a friend"
     </button>
-    <button class="chalk small" on.click={ask_for_new_fair()}>
+    <button class="chalk small" on.click={player.ask(:new_fair)}>
       <Icon name={icons.shuffle}/>"New fair"
     </button>
   </footer>
-}
-
-pub action ask_for_new_fair() {
-  skip if running
-
-  if not game.is_ready() { return }
-  if game.current.is_under_way()
-      and not await dialog.confirm(
-        "Leave this fair unfinished?",
-        accept: "Leave",
-        decline: "Stay",
-      ) {
-    return
-  }
-
-  game.start_new_fair()
 }

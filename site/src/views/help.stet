@@ -2,12 +2,12 @@
 import widgets/dialog
 import widgets/shortcuts
 import ../food { highest_taste, lowest_taste }
-import ../game
 import ../keys
+import ../sheets
 import ../words { signed }
 
 pub view Help() {
-  <dialog.Dialog class="help" aria-label="How to play" on.close={game.close_sheet()}>
+  <dialog.Dialog class="help" aria-label="How to play" on.close={sheets.close()}>
     <h2 tabindex="-1" autofocus>"How to play"</h2>
     <ol>
       <li>
@@ -52,6 +52,6 @@ pub view Help() {
       <summary>"Keys"</summary>
       <shortcuts.Sheet commands={keys.commands}/>
     </details>
-    <button class="gold" on.click={game.close_sheet()}>"Back to the donkey"</button>
+    <button class="gold" on.click={sheets.close()}>"Back to the donkey"</button>
   </dialog.Dialog>
 }

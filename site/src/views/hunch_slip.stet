@@ -3,6 +3,7 @@
 import ../food { Food, Tastes }
 import ../game
 import ../hunch { outlook }
+import ../player
 import ../stacks { Side }
 import ../words { number, signed }
 import ./food_art { FoodIcon }
@@ -21,7 +22,7 @@ pub view HunchSlip() {
     <button
       class="plain next-hunch"
       aria-disabled={not game.round.allows(game.next_hunch_move)}
-      on.click={game.play(:move(game.next_hunch_move))}
+      on.click={player.ask(:move(game.next_hunch_move))}
     >
       "Next hunch"
     </button>

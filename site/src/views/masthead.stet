@@ -2,6 +2,7 @@
 import icons { Icon }
 import ../donkeys { Donkey }
 import ../game
+import ../sheets
 import ../sound
 
 pub view Masthead() {
@@ -28,7 +29,7 @@ pub view Masthead() {
         class="chalk icon"
         aria-label="How to play"
         data-tip="How to play"
-        on.click={game.show_help()}
+        on.click={sheets.show(:help)}
       >
         <Icon name={icons.circle_question_mark}/>
       </button>

@@ -1,5 +1,6 @@
 // The coins at stake: the pot with its Bank button, and the call.
 import ../game
+import ../player
 import ../words { offer }
 
 // Where the coins lie in the pot. Each balanced turn adds one.
@@ -21,7 +22,7 @@ pub view Pot() {
     <button
       class="gold bank"
       aria-disabled={not game.round.allows(:bank)}
-      on.click={game.play(:move(:bank))}
+      on.click={player.ask(:move(:bank))}
     >
       "Bank the pot"
     </button>
@@ -34,7 +35,7 @@ pub view CallButton() {
       class="call"
       aria-describedby="offer"
       aria-disabled={not game.round.allows(:call)}
-      on.click={game.play(:move(:call))}
+      on.click={player.ask(:move(:call))}
     >
       "Call it"
     </button>

@@ -5,8 +5,9 @@ import widgets/dialog
 import ../donkeys { Donkey }
 import ../game
 import ../links
+import ../player
+import ../sheets
 import ../words { coins, outcome }
-import ./fair_bar
 
 data Line { donkey: Text, you: Text, buridan: Text }
 Line is fields.Fields
@@ -26,18 +27,16 @@ pub view Results() {
   live his = game.rival_rounds.sum(round => round.winnings())
   live result = placing(@yours, @his)
 
-  <dialog.Dialog aria-label="Results" on.close={game.close_sheet()}>
+  <dialog.Dialog aria-label="Results" on.close={sheets.close()}>
     <div class="results">
       <Rosette result={@result}/>
       <h2>{@result.headline}</h2>
       <p class="totals">"You banked {coins(@yours)} to his {@his}, on the same cards."</p>
       <Scores/>
       <footer>
-        <button class="gold" autofocus on.click={fair_bar.ask_for_new_fair()}>
-          "Play another fair"
-        </button>
+        <button class="gold" autofocus on.click={player.ask(:new_fair)}>"Play another fair"</button>
         <button on.click={links.copy_link(game.number)}>"Challenge a friend"</button>
-        <button class="ghost" on.click={game.close_sheet()}>"Close"</button>
+        <button class="ghost" on.click={sheets.close()}>"Close"</button>
       </footer>
     </div>
   </dialog.Dialog>

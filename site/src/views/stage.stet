@@ -1,5 +1,6 @@
 // The round that's being played: who the donkey is, the scene, and the card table below it.
 import ../game
+import ../player
 import ../words
 import ./advice { Advice }
 import ./crib { Crib }
@@ -19,7 +20,7 @@ pub view Stage() {
         " Walks if the stacks’ worth differs by more."
       </p>
     </header>
-    <Scene donkey={game.donkey} round={game.round} on.choose={game.play(:move(:place(value)))}/>
+    <Scene donkey={game.donkey} round={game.round} on.choose={player.ask(:move(:place(value)))}/>
     <Crib round={game.round}/>
     <div class="felt" tabindex="-1">
       // This comes first, so that the card is read out before the question about it.

@@ -1,6 +1,7 @@
 // The end of a round, when the donkey's secret comes out.
 import ../food { Food, Tastes }
 import ../game
+import ../player
 import ../words { effect, hindsight, number, outcome, signed }
 import ./food_art { FoodIcon }
 import ./trail { Trail }
@@ -64,7 +65,7 @@ view Onward() {
       </p>
     }
     <strong class="standing">"You {game.current.purse()} · Buridan {@his_total}"</strong>
-    <button class="gold" on.click={if @is_ready { game.go_on() }}>
+    <button class="gold" on.click={if @is_ready { player.ask(:go_on) }}>
       if game.donkey.next() is some(next) { "Meet {next.title}" } else { "See the results" }
     </button>
   </div>
