@@ -16,8 +16,8 @@ import ./views/results { Results }
 import ./views/stage { Stage }
 
 // No handler starts a fair or takes a step in one, except by way of these functions.
-claim never uses Fair.new except [game.opening_fair, game.start_new_fair]
-claim never uses Fair.play except [game.opening_fair, game.play, game.follow_other_tab]
+claim never uses Fair.new except [game.resume, game.start_new_fair]
+claim never uses Fair.play except [game.resume, game.play, game.follow_other_tab]
 
 // Only the sound's setting is stored before the saved play is back.
 claim never uses Storage.set except [game.save, sound.toggle]

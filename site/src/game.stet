@@ -5,16 +5,14 @@ import ./fair { Fair, FairNumber, Step, fair_count }
 import ./hunch { next_hunch }
 import ./links { linked_number }
 import ./round { Move }
-import ./saves { saved_play, warn_of_damage }
+import ./saves { saved_play }
 import ./sound
 import ./tunes { tune_for }
 
-live saved = saved_play(on.outside_change: follow_other_tab())
+live saved = saved_play(on.outside_change: follow_other_tab(), on.ready: replace_preview())
 
-pub var current = opening_fair()
-
-// After a crash the diary is out of date for a moment, and a save would make it so for good.
-var is_diary_back = false
+// Until the game is ready this is only a preview, from a diary that may be out of date.
+pub var current = resume(wanted_number() else random_number())
 
 pub live best = @saved.diary.best
 pub live round = @current.round
@@ -28,15 +26,15 @@ live rival = Scorecard(@number)
 // Buridan's rounds, with just the donkeys whose secrets are out.
 pub live rival_rounds = @rival.revealed_in(@current)
 
-task wait_for_diary {
-  await @saved.wait_until_back()
-  @current = opening_fair(dealt: @number)
-  @is_diary_back = true
-  warn_of_damage()
-}
+// This is a function so that claims can ask for it, since the prover can't follow a var.
+pub fn is_ready() -> Bool { @saved.is_ready }
 
-// Whether the saved play is back. Until it is, the fair on the screen can only be looked at.
-pub fn is_ready() -> Bool { @is_diary_back }
+// If no fair is wanted, the one that the preview drew at random stays.
+fn replace_preview() { @current = resume(wanted_number() else @number) }
+
+fn wanted_number() -> FairNumber? { linked_number() else @saved.diary.latest_number() }
+
+fn resume(number: FairNumber) -> Fair { @saved.diary.resume(number) }
 
 pub fn play(step: Step) {
   // A step that's allowed is taken and saved, unless it was chosen from an out-of-date screen.
@@ -61,12 +59,6 @@ pub fn play(step: Step) {
 pub fn start_new_fair() {
   @current = Fair(unplayed_number())
   save(@current)
-}
-
-// The linked fair, or else the latest. With neither, the page keeps the one that it first dealt.
-fn opening_fair(dealt: FairNumber? = none) -> Fair {
-  chosen = linked_number() else @saved.diary.latest_number() else dealt else random_number()
-  @saved.diary.resume(chosen)
 }
 
 fn save(played: Fair) { @saved.record(played) }
