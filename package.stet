@@ -5,7 +5,8 @@ limits site
   may connect to self
 
   // A view could learn a secret by dealing a round for itself, or by playing a copy to its end.
-  only site/src/fair, site/src/buridan, site/src/odds, site/src/secret may use site/src/round.Round.play
+  only site/src/fair, site/src/buridan may use site/src/round.Round.play
+  only site/src/fair, site/src/proofs/ may use site/src/round.Round.after
   only site/src/game may use site/src/fair.Fair.play, site/src/buridan.Scorecard.new, site/src/diary.Diary.resume
   only site/src/game, site/src/diary may use site/src/fair.Fair.new, site/src/fair.Fair.catch_up
   only site/src/buridan may use site/src/fair.deal_round

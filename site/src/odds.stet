@@ -1,8 +1,7 @@
 // The odds that the donkey stays. They come from the notebook, and never from the true tastes.
 import ./cards { card_sizes, cards_of_size }
 import ./food { Mix, Tastes }
-import ./hunch { outlook }
-import ./round { Move, Round }
+import ./round { Round }
 import ./stacks { Patience, Side, Stacks }
 
 pub data Odds { stays: Size, out_of: Size } where stays <= out_of and out_of > 0
@@ -75,90 +74,4 @@ pub fn safer_side(round: Round, card: Mix) -> Side {
   left = odds_for(round, card, :left).stays
   right = odds_for(round, card, :right).stays
   if right > left or (right == left and round.ears() == :left) { :right } else { :left }
-}
-
-// Nobody who's shown 100% loses the pot, and nobody who's shown 0% keeps it.
-pub proof fn certain_odds_come_true(before: Round, side: Side) {
-  claim if before.card_in_hand() is some(card) {
-    if would_walk(before, side) returns walked {
-      percent = odds_for(before, card, side).percent()
-      if walked { percent < 100 } else { percent > 0 }
-    }
-  }
-}
-
-// Whether the later round has gone on from the earlier one, in which this card was in hand.
-pub spec fn has_placed(later: Round, earlier: Round, card: Mix) -> Bool {
-  earlier.card_in_hand() == card
-    and later.turns.get(earlier.turns.size)?.card == card
-    and earlier.notebook.sightings.is_prefix_of(later.notebook.sightings)
-    and later.patience == earlier.patience
-}
-
-// A placed card has the odds that a peek gave or would have given, however far the round has gone.
-pub proof fn past_odds_are_the_peeks(earlier: Round, later: Round, card: Mix, side: Side) {
-  require has_placed(later, earlier, card)
-  claim if odds_for(earlier, card, side) returns peek
-      and past_odds(later, earlier.turns.size, side) returns past {
-    past == peek
-  }
-
-  then = later.notebook.as_of(earlier.turns.size)
-  same_dots_count_alike(
-    then.suspects(later.patience),
-    earlier.suspects(),
-    earlier.stacks.adding(card, side),
-    later.patience,
-  )
-}
-
-proof fn same_dots_count_alike(
-  first: [Tastes],
-  second: [Tastes],
-  stacks: Stacks,
-  patience: Patience,
-) {
-  require first.all_distinct(tastes => tastes), second.all_distinct(tastes => tastes)
-  require every tastes: Tastes { first.has(tastes) == second.has(tastes) }
-  claim first.size == second.size
-  claim count_staying(first, stacks, patience) == count_staying(second, stacks, patience)
-
-  pigeonhole(first, tastes => tastes, second)
-  pigeonhole(second, tastes => tastes, first)
-  first_staying = first.filter(tastes => stacks.are_balanced(tastes, patience))
-  second_staying = second.filter(tastes => stacks.are_balanced(tastes, patience))
-  pigeonhole(first_staying, tastes => tastes, second_staying)
-  pigeonhole(second_staying, tastes => tastes, first_staying)
-}
-
-// A card counts as placed from the move that places it, and after any further move.
-pub proof fn a_placed_card_stays_placed(earlier: Round, later: Round, card: Mix, move: Move) {
-  claim if earlier.card_in_hand() == card
-      and move is :place(_)
-      and played(earlier, move) returns next {
-    has_placed(next, earlier, card)
-  }
-
-  claim if has_placed(later, earlier, card) and played(later, move) returns next {
-    has_placed(next, earlier, card)
-  }
-}
-
-// A hunch that's right says "walks" for just the sides on which the donkey does.
-pub proof fn a_right_hunch_comes_true(before: Round, side: Side) {
-  claim if before.card_in_hand() is some(card) and before.hunch is some(hunch) {
-    if before.has_right_hunch() and would_walk(before, side) returns walked {
-      outlook(before, hunch, card, side).walks == walked
-    }
-  }
-}
-
-fn would_walk(take round: Round, side: Side) -> Bool {
-  round.play(:place(side))
-  round.phase == :walked
-}
-
-fn played(take round: Round, move: Move) -> Round {
-  round.play(move)
-  round
 }

@@ -120,7 +120,8 @@ pub spec fn Round.true_gap(self, stacks: Stacks) -> Int {
   (@tastes.worth(stacks.left) - @tastes.worth(stacks.right)).abs()
 }
 
-pub spec fn Round.after(self, move: Move) -> Round {
+// This is for claims alone. As a spec function it couldn't be assumed to return, which proofs need.
+pub fn Round.after(self, move: Move) -> Round {
   var round = self
   round.play(move)
   round

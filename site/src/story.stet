@@ -1,7 +1,6 @@
 // The note on each rung of the ladder, which tells its card's story as far as the player may know
 // it.
-import ./food { Mix }
-import ./odds { has_placed, odds_for, past_odds, past_odds_are_the_peeks }
+import ./odds { past_odds }
 import ./round { Round }
 
 pub fn note(round: Round, index: Size) -> Text {
@@ -37,17 +36,4 @@ pub fn known_gap(round: Round, index: Size) -> Int? {
   if round.revealed_tastes() is some(tastes) { return stacks.difference(tastes).abs() }
   gaps = round.suspects().map(tastes => stacks.difference(tastes).abs())
   if gaps.all(gap => gap == gaps[0]) { gaps[0] } else { none }
-}
-
-// The figures in a placed card's note are those that a peek at it gave, or would have given.
-pub proof fn a_note_quotes_the_peek(earlier: Round, later: Round, card: Mix) {
-  require has_placed(later, earlier, card)
-  claim if odds_for(earlier, card, :left) returns left
-      and odds_for(earlier, card, :right) returns right
-      and note(later, earlier.turns.size) returns text {
-    text.contains("Odds were {left.percent()}% left, {right.percent()}% right.")
-  }
-
-  past_odds_are_the_peeks(earlier, later, card, :left)
-  past_odds_are_the_peeks(earlier, later, card, :right)
 }

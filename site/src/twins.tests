@@ -1,5 +1,7 @@
+// The page keeps the secret. proofs/secret.stet proves as much of the rules.
 import json { Json }
 import test_tabs { BrowserTab, css }
+import ./donkeys { Donkey }
 import ./fair { FairNumber, deal_round }
 import ./food { Food }
 import ./playing { open_fair }

@@ -1,15 +1,15 @@
 // Proofs that a round keeps its secret. Each compares two rounds that may have different tastes and
 // undrawn cards, so whatever is the same for both can't give those away.
-import ./buridan
-import ./donkeys { Donkey }
-import ./food { Mix, Tastes }
-import ./hunch { move_for_dot, next_hunch, outlook }
-import ./odds { odds_for, odds_for_next_card, safer_side }
-import ./round { Move, Round, Stake }
-import ./stacks { Patience, Side }
-import ./story { note }
-import ./tunes { tune_for }
-import ./words
+import ../buridan
+import ../donkeys { Donkey }
+import ../food { Mix, Tastes }
+import ../hunch { move_for_dot, next_hunch, outlook }
+import ../odds { odds_for, odds_for_next_card, safer_side }
+import ../round { Move, Round, Stake }
+import ../stacks { Patience, Side }
+import ../story { note }
+import ../tunes { tune_for }
+import ../words
 
 pub proof fn rounds_start_alike(
   tastes: (Tastes, Tastes),
@@ -27,7 +27,7 @@ pub proof fn rounds_start_alike(
 pub proof fn rounds_stay_alike(first: Round, second: Round, move: Move) {
   require first.looks_like(second)
 
-  claim if played(first, move) returns one and played(second, move) returns other {
+  claim if first.after(move) returns one and second.after(move) returns other {
     if one.card_in_hand() == other.card_in_hand()
         and one.ears() == other.ears()
         and (one.phase == :walked) == (other.phase == :walked)
@@ -35,11 +35,6 @@ pub proof fn rounds_stay_alike(first: Round, second: Round, move: Move) {
       one.looks_like(other)
     }
   }
-}
-
-fn played(take round: Round, move: Move) -> Round {
-  round.play(move)
-  round
 }
 
 pub proof fn rounds_answer_alike(first: Round, second: Round) {
@@ -81,9 +76,7 @@ pub proof fn a_hunch_changes_nothing_else(first: Round, second: Round, move: Mov
   claim first.suspects() == second.suspects() and first.winnings() == second.winnings()
   claim every side: Side { odds_for(first, card, side) == odds_for(second, card, side) }
   claim odds_for_next_card(first) == odds_for_next_card(second)
-  claim if move != :call
-      and played(first, move) returns one
-      and played(second, move) returns other {
+  claim if move != :call and first.after(move) returns one and second.after(move) returns other {
     one.is_same_but_for_hunch(other)
   }
 }
@@ -98,8 +91,8 @@ pub proof fn notes_ignore_hunches_and_calls(first: Round, second: Round, index: 
   require first.is_same_but_for_hunch(second)
   claim note(first, index) == note(second, index)
   claim if first.allows(:call)
-      and played(first, :call) returns called
-      and played(second, :bank) returns banked {
+      and first.after(:call) returns called
+      and second.after(:bank) returns banked {
     note(called, index) == note(banked, index)
   }
 }
