@@ -2,7 +2,9 @@ import json
 import random
 import test_tabs { css, open_tab }
 import ./fair { steps_to_the_end }
-import ./playing { deal, hunch_of, leave_verdict, open_fair, open_fair_one, play_fair, text_of }
+import ./playing {
+  deal, dot, hunch_of, leave_verdict, open_fair, open_fair_one, play_fair, text_of,
+}
 
 with test_tabs
 
@@ -274,6 +276,7 @@ test "the address names the fair on the screen, however the player moves through
 test "the game plays with sound at first, which stays off once it's been turned off" {
   set_time_limit(120s)
   tab = open_tab("/?fair=1")
+  for _ in 0..2 { tab.click(css(dot(1, 0, 3))) }
   deal(tab, "L")
   tab.click("Bank the pot")
   leave_verdict(tab)

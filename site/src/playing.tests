@@ -7,26 +7,48 @@
 //   Thistles   0   1   0   0   2   3   2   0   1   0
 //   Worth     -1   1  -2   0  -3  -4  -2   6  -1  10
 import test_tabs { BrowserTab, css, open_blank_tab, wait }
+import ./stacks { Side }
 import ./words { signed }
 
 // The sound is off, since a test that makes any has to run in Chromium, which is much slower.
-pub fn open_fair(number: Int, browser: Str = "tab") -> BrowserTab {
-  tab = open_blank_tab(browser: browser)
+fn visit_quietly(tab: BrowserTab, number: Int) {
   tab.store(:local, "sound", "false")
   tab.visit("/?fair={number}")
+}
+
+pub fn open_fair(number: Int, browser: Str = "tab") -> BrowserTab {
+  tab = open_blank_tab(browser: browser)
+  visit_quietly(tab, number)
   tab
 }
 
 pub fn open_fair_one(browser: Str = "tab") -> BrowserTab { open_fair(1, browser: browser) }
 
+// Opens fair 1 on a touch screen of this size. With fewer frames, a test that waits is quicker.
+pub fn open_touch_screen(width: Int, height: Int, frame_rate: Int = 60) -> BrowserTab {
+  tab = open_blank_tab()
+  tab.add_touch_screen()
+  tab.resize(width, height)
+  visit_quietly(tab, 1)
+  tab.set_frame_rate(frame_rate)
+  tab
+}
+
 // The deck, Add left, Add right, Bank the pot, Call it and Next hunch.
 pub const controls = ".deck, .side-button, .bank, .call, .next-hunch"
 
-// Draws a card for each letter, and adds it to the left for an L or the right for an R.
-pub fn deal(tab: BrowserTab, sides: Str) {
-  for side in sides.chars {
+// "LLR" is left, left and right. A side's name is also the name of its key.
+pub fn sides_of(letters: Str) -> List<Side> {
+  letters.bytes.map(letter => if letter == 'L' { Side.left } else { Side.right })
+}
+
+pub fn button_for(side: Side) -> Text { css(".to-{side.name}") }
+
+// Draws a card for each letter, and adds it to that side.
+pub fn deal(tab: BrowserTab, letters: Str) {
+  for side in sides_of(letters) {
     tab.click("Draw a card")
-    tab.click(css(if side == 'L' { ".to-left" } else { ".to-right" }))
+    tab.click(button_for(side))
   }
 }
 
@@ -57,11 +79,12 @@ pub fn middle_of(tab: BrowserTab, selector: Str) -> F64 {
 // In fair 1 these bank 110, 60, 36 and 150, and then Duchess walks.
 pub const winning_sides: List<Text> = ["LLLLRLRRRL", "LLLLL", "LRL", "LLLLR", "LLR"]
 
-// Plays each donkey's cards, banks if it's still there, and opens the results. In as many rounds as
-// `calls` says, from the first, it calls the first solid dot instead.
+// Deals each donkey its cards, banks if it's still there, and goes on, which after the fifth opens
+// the results. In as many rounds as `calls` says, from the first, it calls the first solid dot
+// instead.
 pub fn play_fair(tab: BrowserTab, rounds: [Text], calls: Int = 0) {
-  for index, sides in rounds {
-    deal(tab, sides)
+  for index, letters in rounds {
+    deal(tab, letters)
     if index < calls {
       tab.click("Next hunch")
       tab.click("Call it")

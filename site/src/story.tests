@@ -4,14 +4,15 @@ import ./fair { FairNumber, deal_round, model_differences }
 import ./food { all_tastes }
 import ./hunch { next_hunch }
 import ./odds { odds_for, safer_side }
+import ./playing { sides_of }
 import ./round { Move, true_tastes, whole_deck }
 
 // playing.tests lists Clover's cards in fair 1.
-fn clover_after(sides: Str, then: [Move] = []) -> Round {
+fn clover_after(letters: Str, then: [Move] = []) -> Round {
   var round = deal_round(1, :clover)
-  for side in sides.chars {
+  for side in sides_of(letters) {
     round.play(:draw)
-    round.play(:place(if side == 'L' { :left } else { :right }))
+    round.play(:place(side))
   }
 
   for move in then { round.play(move) }

@@ -4,7 +4,7 @@ import test_tabs { BrowserTab, css }
 import ./donkeys { Donkey }
 import ./fair { FairNumber, deal_round }
 import ./food { Food }
-import ./playing { open_fair }
+import ./playing { open_fair, sides_of }
 import ./round { true_tastes, whole_deck }
 
 // Two fairs in which this donkey shows the same cards and ears, if the cards go on these sides.
@@ -48,8 +48,8 @@ test "the page reads the same for twins after every move, until the round is ove
   }
 
   expect appearance(first) == appearance(second)
-  for side in twins.sides.chars {
-    for key in ["d", "p", if side == 'L' { "left" } else { "right" }] {
+  for side in sides_of(twins.sides) {
+    for key in ["d", "p", side.name] {
       first.press(key)
       second.press(key)
       expect appearance(first) == appearance(second)

@@ -1,14 +1,11 @@
-import test_tabs { BrowserTab, css, open_blank_tab, wait }
-import ../playing { open_fair_one }
+import test_tabs { BrowserTab, css, wait }
+import ../playing { open_fair_one, open_touch_screen }
 
 with test_tabs
 
 // Draws a card on a touch screen, and puts a finger on it.
 fn touch_card() -> BrowserTab {
-  tab = open_blank_tab()
-  tab.add_touch_screen()
-  tab.resize(390, 800)
-  tab.visit("/?fair=1")
+  tab = open_touch_screen(390, 800)
   tab.tap("Draw a card")
   wait(1s)
   tab.finger_down(css(".held"), 60.0, 80.0)

@@ -1,5 +1,5 @@
-import test_tabs { BrowserTab, css, open_blank_tab }
-import ../playing { deal, dot, hunch_of, open_fair_one, text_of }
+import test_tabs { BrowserTab, css }
+import ../playing { deal, dot, hunch_of, open_fair_one, open_touch_screen, text_of }
 
 with test_tabs
 
@@ -78,10 +78,7 @@ test "two tabs keep in step on a hunch" {
 
 test "a small phone shows Next hunch without scrolling, and a tap chooses or clears a dot" {
   set_time_limit(120s)
-  tab = open_blank_tab()
-  tab.add_touch_screen()
-  tab.resize(320, 568)
-  tab.visit("/?fair=1")
+  tab = open_touch_screen(320, 568)
   button = tab.bounding_box("Next hunch")
   expect button.y + button.height <= 568.0
   tab.tap(css(dot(1, 0, 3)))

@@ -1,5 +1,5 @@
-import test_tabs { BrowserTab, css, open_blank_tab, wait }
-import ../playing { controls, deal, leave_verdict, open_fair_one, text_of }
+import test_tabs { BrowserTab, css, wait }
+import ../playing { controls, deal, open_fair_one, open_touch_screen, play_fair, sides_of, text_of }
 
 with test_tabs
 
@@ -13,14 +13,6 @@ fn note_of(tab: BrowserTab, number: Int) -> Text {
 }
 
 fn all_notes(tab: BrowserTab) -> List<Text> { List.filled_by(10, index => note_of(tab, index + 1)) }
-
-fn pass_donkeys(tab: BrowserTab, count: Int) {
-  for _ in 0..count {
-    deal(tab, "L")
-    tab.click("Bank the pot")
-    leave_verdict(tab)
-  }
-}
 
 test "a banked round has a note for every card, after a reload and in a second tab too" {
   set_time_limit(120s)
@@ -57,7 +49,7 @@ test "peeks, a hunch and a call make no difference to the notes, whose odds are 
 test "a bad choice shows in the note of the card that lost" {
   set_time_limit(120s)
   tab = open_fair_one()
-  pass_donkeys(tab, 2)
+  play_fair(tab, ["L", "L"])
   deal(tab, "LLLLL")
   expect tab.texts(rung(5)) == ["lost"] and text_of(tab, ".ladder .lost") == "lost"
   expect note_of(tab, 5)
@@ -68,7 +60,7 @@ test "a bad choice shows in the note of the card that lost" {
 test "so does bad luck" {
   set_time_limit(120s)
   tab = open_fair_one()
-  pass_donkeys(tab, 4)
+  play_fair(tab, ["L", "L", "L", "L"])
   deal(tab, "LRR")
   expect note_of(tab, 3)
     == "Card 3: 2 thistles. Added right. Odds were 57% left, 63% right. 5 apart."
@@ -116,19 +108,9 @@ test "a screen reader is told each rung's pay, and then its note" {
   }
 }
 
-fn open_touch_screen(width: Int, height: Int) -> BrowserTab {
-  tab = open_blank_tab()
-  tab.add_touch_screen()
-  tab.resize(width, height)
-  tab.store(:local, "sound", "false")
-  tab.visit("/?fair=1")
-  tab.set_frame_rate(4)
-  tab
-}
-
 test "pointing at a rung, tapping it or reaching it with Tab shows its note, and does no more" {
   set_time_limit(120s)
-  tab = open_touch_screen(each(320, 1366), 1000)
+  tab = open_touch_screen(each(320, 1366), 1000, frame_rate: 4)
   for key in ["h", "d", "left", "d", "left"] { tab.press(key) }
   wait(1s)
   (places, saved) = (tab.bounding_boxes(css(controls)), tab.stored(:unsent, "diary"))
@@ -167,7 +149,7 @@ fn expect_note_within(tab: BrowserTab, width: F64, height: F64) {
 
 test "on the narrowest phone, a tap shows the whole of any rung's note" {
   set_time_limit(120s)
-  tab = open_touch_screen(320, 568)
+  tab = open_touch_screen(320, 568, frame_rate: 4)
   deal(tab, "LLLLLRLLRR")
   tab.click("Bank the pot")
   var notes = List<Text>()
@@ -186,13 +168,13 @@ test "on the narrowest phone, a tap shows the whole of any rung's note" {
 
 test "a note stays on the screen when Tab scrolls to its rung, and as it grows" {
   set_time_limit(120s)
-  tab = open_touch_screen(320, 568)
+  tab = open_touch_screen(320, 568, frame_rate: 4)
   tab.focus("Next hunch")
   for _ in 0..10 { tab.press("tab") }
   expect shown_note(tab) == "Card 10."
   expect_note_within(tab, 320.0, 568.0)
-  for side in "LLLLLRLLRR".chars {
-    for key in ["d", if side == 'L' { "left" } else { "right" }] { tab.press(key) }
+  for side in sides_of("LLLLLRLLRR") {
+    for key in ["d", side.name] { tab.press(key) }
   }
 
   expect shown_note(tab).ends_with("6 apart.")
@@ -201,7 +183,7 @@ test "a note stays on the screen when Tab scrolls to its rung, and as it grows" 
 
 test "a tap on a note closes it, and doesn't press the button that it covers" {
   set_time_limit(120s)
-  tab = open_touch_screen(320, 568)
+  tab = open_touch_screen(320, 568, frame_rate: 4)
   for key in ["d", "left", "d", "left", "h"] { tab.press(key) }
   tab.tap(rung(2))
   wait(1s)

@@ -1,6 +1,6 @@
 import random
 import test_tabs { BoundingBox, BrowserTab, css, wait }
-import ../playing { controls, deal, open_fair, open_fair_one, text_of }
+import ../playing { button_for, controls, deal, open_fair, open_fair_one, sides_of, text_of }
 
 with test_tabs
 
@@ -21,11 +21,11 @@ test "the controls keep their places through ten cards, a peek and hunches" {
   tab.set_frame_rate(4)
   tab.resize(each(320, 390, 620, 1000, 1024, 1366), 800)
   start = tab.bounding_boxes(css(controls))
-  for index, side in "LLLLLRLLRR".bytes {
+  for index, side in sides_of("LLLLLRLLRR") {
     var buttons: List<Text> = ["Draw a card"]
     if index < 3 { buttons.insert(0, "Next hunch") }
     if index == 1 { buttons.push("Peek at odds") }
-    buttons.push(css(if side == 'L' { ".to-left" } else { ".to-right" }))
+    buttons.push(button_for(side))
     for button in buttons {
       tab.click(button)
       expect_controls_at(tab, start)
