@@ -1,5 +1,6 @@
 import ./food { Tastes }
 import ./hunch { next_hunch }
+import ./model
 import ./round { true_tastes }
 
 fn bank_one_card(edit fair: Fair) {
@@ -60,7 +61,6 @@ test "the deal depends on the fair's number" {
   expect Fair(1).round == Fair(1).round and Fair(1).round != Fair(2).round
 }
 
-// This shares no sums with the game, so it checks the helpers that the claims take on trust.
 test "a dealt round matches a plain model" (number: FairNumber, donkey: Donkey, choices: u16) {
   var round = deal_round(number, donkey)
   while round.allows(:draw) {
@@ -70,36 +70,10 @@ test "a dealt round matches a plain model" (number: FairNumber, donkey: Donkey, 
 
   round.play(:bank)
   truth = round.revealed_tastes() else panic("the round is over")
-  actual = model_differences(round, truth)
+  actual = model.differences(round, truth)
   expect actual[..actual.size - 1].all(difference => difference.abs() <= donkey.patience)
   expect (round.phase == :walked) == (actual[actual.size - 1].abs() > donkey.patience)
-
-  leans = actual.map(difference => difference.clamp(-1, 1))
-  fitting = all_tastes().filter(tastes => {
-    model_differences(round, tastes).map(difference => difference.clamp(-1, 1)) == leans
-  })
-
-  expect round.notebook.entries == fitting
-}
-
-pub fn model_differences(round: Round, tastes: Tastes) -> List<Int> {
-  var differences = List<Int>(), total = 0
-  for turn in round.turns {
-    worth = tastes.hay * Int(turn.card.hay)
-      + tastes.carrots * Int(turn.card.carrots)
-      + tastes.thistles * Int(turn.card.thistles)
-    total += if turn.side == :right { worth } else { -worth }
-    differences.push(total)
-  }
-
-  differences
-}
-
-// Whether a donkey with these tastes would have leaned as the real one did, and stayed throughout.
-fn model_is_solid(round: Round, tastes: Tastes) -> Bool {
-  gaps = model_differences(round, tastes)
-  leans = model_differences(round, true_tastes(round)).map(gap => gap.clamp(-1, 1))
-  gaps.map(gap => gap.clamp(-1, 1)) == leans and gaps.all(gap => gap.abs() <= round.patience)
+  expect round.notebook.entries == model.dots(round)
 }
 
 test "a whole fair's hunches and purse match a plain model" (number: FairNumber, seed: Int) {
@@ -111,7 +85,7 @@ test "a whole fair's hunches and purse match a plain model" (number: FairNumber,
       :move(:choose_hunch(tastes)) => hunch = tastes
       :move(:clear_hunch) | :next_donkey => hunch = none
       :move(:place(_)) if hunch is some(tastes) and not fair.round.is_over() => {
-        if not model_is_solid(fair.round, tastes) { hunch = none }
+        if not model.is_solid(fair.round, tastes) { hunch = none }
       }
       :move(:bank) => purse += pot
       :move(:call) => purse += if hunch == true_tastes(fair.round) {

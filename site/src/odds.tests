@@ -1,7 +1,7 @@
 import ./donkeys { Donkey }
-import ./fair { FairNumber, deal_round, model_differences }
-import ./food { Tastes, all_tastes }
-import ./round { true_tastes }
+import ./fair { FairNumber, deal_round }
+import ./food { Tastes }
+import ./model
 
 expect Odds { stays: 2, out_of: 3 }.percent() == 67
 expect Odds { stays: 1, out_of: 3 }.percent() == 33
@@ -63,22 +63,6 @@ test "the next card's odds match a plain count over every card and suspect" {
   expect odds_for_next_card(after_one_hay()) == Odds { stays, out_of: 6 * 108 }
 }
 
-// What a watcher would have seen after each card: which way the ears leaned, and whether it stayed.
-fn model_behavior(round: Round, tastes: Tastes) -> List<(Int, Bool)> {
-  model_differences(round, tastes).map(gap => (gap.clamp(-1, 1), gap.abs() <= round.patience))
-}
-
-// The direction is -1 for the left stack, and 1 for the right.
-fn model_stays(round: Round, suspects: [Tastes], card: Mix, direction: Int) -> Int {
-  suspects.count(tastes => {
-    worth = tastes.hay * Int(card.hay)
-      + tastes.carrots * Int(card.carrots)
-      + tastes.thistles * Int(card.thistles)
-    gap = model_differences(round, tastes).last() else 0
-    (gap + direction * worth).abs() <= round.patience
-  })
-}
-
 test "the odds and the forecast match a plain model at each turn of a dealt round" (
   number: FairNumber,
   donkey: Donkey,
@@ -86,19 +70,21 @@ test "the odds and the forecast match a plain model at each turn of a dealt roun
   set_time_limit(120s)
   var round = deal_round(number, donkey)
   while round.allows(:draw) {
-    seen = model_behavior(round, true_tastes(round))
-    suspects = all_tastes().filter(tastes => model_behavior(round, tastes) == seen)
+    suspects = model.solid_dots(round)
     cards = cards_of_size(card_sizes[round.turns.size])
     stays = cards.sum(
-      card => max(model_stays(round, suspects, card, -1), model_stays(round, suspects, card, 1))
+      card => max(
+        model.stays(round, suspects, card, :left),
+        model.stays(round, suspects, card, :right),
+      )
     )
     expect odds_for_next_card(round) == Odds { stays, out_of: cards.size * suspects.size }
 
     round.play(:draw)
     held = round.card_in_hand() else panic("a card was just drawn")
-    for (side, direction) in [(Side.left, -1), (Side.right, 1)] {
+    for side in Side.all {
       expect odds_for(round, held, side)
-        == Odds { stays: model_stays(round, suspects, held, direction), out_of: suspects.size }
+        == Odds { stays: model.stays(round, suspects, held, side), out_of: suspects.size }
     }
 
     round.play(:place(safer_side(round, held)))

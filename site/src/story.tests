@@ -1,11 +1,11 @@
 import random
 import ./donkeys { Donkey }
-import ./fair { FairNumber, deal_round, model_differences }
-import ./food { all_tastes }
+import ./fair { FairNumber, deal_round }
 import ./hunch { next_hunch }
+import ./model
 import ./odds { odds_for, safer_side }
 import ./playing { sides_of }
-import ./round { Move, true_tastes, whole_deck }
+import ./round { Move }
 
 // playing.tests lists Clover's cards in fair 1.
 fn clover_after(letters: Str, then: [Move] = []) -> Round {
@@ -41,37 +41,6 @@ test "a gap is left out until the solid dots agree on it, or the round is over" 
   expect note(clover_after("LRLL"), 0) == "{unsure} 1 apart."
 }
 
-// What a watcher would have seen after each card: which way the ears leaned, and whether it stayed.
-fn model_seen(round: Round, gaps: [Int]) -> List<(Int, Bool)> {
-  gaps.map(gap => (gap.clamp(-1, 1), gap.abs() <= round.patience))
-}
-
-// Each placed card comes with the sentences that were written down as it was played.
-fn model_notes(round: Round, choices: [Text]) -> List<Text> {
-  truth = model_differences(round, true_tastes(round))
-  possible = all_tastes()
-    .map(tastes => model_differences(round, tastes))
-    .filter(gaps => model_seen(round, gaps) == model_seen(round, truth))
-  drawn = choices.size + Int(round.phase == :holding)
-
-  var notes = List<Text>()
-  for index, card in whole_deck(round) {
-    var text = "Card {index + 1}"
-    text.add(if index < drawn or round.is_over() { ": {card.describe()}." } else { "." })
-    if index < choices.size {
-      text.add(choices[index])
-      gap = truth[index].abs()
-      if round.is_over() or possible.all(gaps => gaps[index].abs() == gap) {
-        text.add(" {gap} apart.")
-      }
-    }
-
-    notes.push(text)
-  }
-
-  notes
-}
-
 test "the notes match a plain model after every move of a dealt round" (
   number: FairNumber,
   donkey: Donkey,
@@ -98,6 +67,6 @@ test "the notes match a plain model after every move of a dealt round" (
     }
 
     round.play(move)
-    for index, expected in model_notes(round, choices) { expect note(round, index) == expected }
+    for index, expected in model.notes(round, choices) { expect note(round, index) == expected }
   }
 }
