@@ -39,6 +39,14 @@ test "the latest twenty fairs with moves are kept, and an untouched one only if 
   expect diary.fairs.size == 21 and diary.fairs[0].number == 2 and diary.latest_number() == 50
 }
 
+// The text of a diary that has just these steps in one fair.
+pub fn diary_after(number: FairNumber, steps: [Step]) -> Text {
+  var played = Fair(number), diary = Diary()
+  for step in steps { played.play(step) }
+  diary.record(played)
+  json.encode(diary)
+}
+
 // A diary's text, and the diary that its undamaged parts make up.
 pub data DrawnDiary { text: Text, readable: Diary, is_damaged: Bool }
 

@@ -10,6 +10,9 @@ import test_tabs { BrowserTab, css, open_blank_tab, wait }
 import ./stacks { Side }
 import ./words { signed }
 
+// A test's page always draws these numbers first.
+pub const random_numbers = [601_809, 546_366]
+
 // The sound is off, since a test that makes any has to run in Chromium, which is much slower.
 fn visit_quietly(tab: BrowserTab, number: Int) {
   tab.store(:local, "sound", "false")

@@ -1,49 +1,9 @@
 import test_tabs { css }
-import ../buridan { first_pot }
-import ../playing {
-  deal, leave_verdict, open_fair, open_fair_one, play_fair, text_of, winning_sides,
-}
+import ../playing { deal, leave_verdict, open_fair_one, play_fair, text_of, winning_sides }
 
 with test_tabs
 
 expect placing(240, 240) == :tied
-
-test "Buridan's round is told only once the player's is over" {
-  tab = open_fair_one()
-  deal(tab, "L")
-  expect tab.count(css(".rival")) == 0
-  tab.click("Bank the pot")
-  expect text_of(tab, ".rival") == "Your rival, Buridan, banked 28 with the same cards."
-  expect text_of(tab, ".standing") == "You 2 · Buridan 28"
-  expect tab.count(css(".his-call")) == 0
-
-  leave_verdict(tab)
-  deal(tab, "L")
-  tab.click("Bank the pot")
-  expect text_of(tab, ".rival, .his-call")
-    == "Your rival, Buridan, called right, banked 144 with the same cards. | His call (−1, +1, +2) doubled a pot of 72."
-  expect text_of(tab, ".standing") == "You 6 · Buridan 172"
-}
-
-test "Buridan's wrong call is told, and counts for half" {
-  tab = open_fair(4)
-  deal(tab, "L")
-  tab.click("Bank the pot")
-  expect text_of(tab, ".rival, .his-call")
-    == "Your rival, Buridan, called wrong, banked 28 with the same cards. | His call (−2, +2, 0) halved a pot of 55."
-  expect text_of(tab, ".standing") == "You 2 · Buridan 28"
-}
-
-test "Buridan plays a new fair's own cards" {
-  tab = open_fair_one()
-  deal(tab, "L")
-  for button in ["Bank the pot", "New fair", "Leave"] { tab.click(button) }
-  deal(tab, "L")
-  tab.click("Bank the pot")
-  his = first_pot(601_809)
-  expect tab.address() == "/?fair=601809" and his != first_pot(1)
-  expect text_of(tab, ".standing") == "You 2 · Buridan {his}"
-}
 
 test "a bold fair beats Buridan, and the results list each round" {
   set_time_limit(120s)
