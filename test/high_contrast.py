@@ -42,8 +42,8 @@ MARKS = [
     ("[aria-current=step]", "aria-current"),
     (".ladder :is(.won, .lost)", "class"),
     (".too-far circle, .dial path:last-of-type, .chance i i, .possible i", ""),
-    (".hunch, .legend .halved", ""),
-    (".truth, .bolts", ""),
+    (".hunch, .legend .half-red", ""),
+    (".truth, .dot .walks", ""),
 ]
 
 
@@ -52,7 +52,7 @@ def expect_all_clear(tab):
         return expect_legible(tab, "dialog[open]")
 
     expect_legible(tab, ".page")
-    for dots, looks in [(".suspect:not(:has(~ .bolts))", "solid"), (".cleared", "hollow")]:
+    for dots, looks in [(".solid:not(:has(~ .walks))", "solid"), (".hollow", "hollow")]:
         tab.expect(f"looksOfDots({dots!r})", [looks] * tab.count(dots))
     for selector, attribute in MARKS:
         if marks := tab.count(selector):
@@ -89,8 +89,8 @@ for theme in ["light", "dark"]:
         status = "The ears lean right, so that stack seems better. Bank, or draw again?"
         tab.expect_text(".commentary, .dial text", f"{status} | 95%")
         expect_legible(tab, ".commentary, .dial")
-        tab.expect("looksOfDots('.suspect')", ["solid"] * (4 + 1))
-        tab.expect("looksOfDots('.cleared')", ["hollow"] * (6 + 1))
+        tab.expect("looksOfDots('.solid')", ["solid"] * (4 + 1))
+        tab.expect("looksOfDots('.hollow')", ["hollow"] * (6 + 1))
         expect_marked(tab, 6, ".ladder .won", "class")
         expect_marked(tab, 1, ".ladder li:nth-child(7)", "aria-current")
         expect_marked(tab, 1, ".lineup li:first-child", "aria-current")

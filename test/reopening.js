@@ -22,7 +22,7 @@ var copiedLink;
 
 function clickEverything() {
   navigator.clipboard.writeText = async text => (copiedLink = text);
-  const controls = 'button:not([aria-label="How to play"], dialog *), .cart, .entry';
+  const controls = 'button:not([aria-label="How to play"], dialog *), .cart, .dot';
   for (const control of document.querySelector(".page").querySelectorAll(controls)) {
     control.dispatchEvent(new MouseEvent("click", { bubbles: true }));
   }

@@ -14,6 +14,6 @@ def open_fair_one(tab):
 def keys_for(tab, sides):
     """Every other card is played with a new hunch, if there's a solid dot left to take."""
     for card, side in enumerate(sides):
-        if card % 2 == 0 and tab.count(".entry:has(.suspect):not(:has(.hunch))"):
+        if card % 2 == 0 and tab.count(".dot:has(.solid):not(:has(.hunch))"):
             yield "h"
         yield from ["d", "p", SIDE_KEYS[side]]

@@ -32,7 +32,7 @@ def play(tab, number, twins, hunch):
         tab.press(key)
         seen.append(markup())
 
-    return seen, tab.run("document.querySelector('.entry:has(.truth)').dataset.tip")
+    return seen, tab.run("document.querySelector('.dot:has(.truth)').dataset.tip")
 
 
 def compare(tab, twins, hunch=None):

@@ -2,7 +2,7 @@
 // same donkeys and cards, and knows only what a player would.
 import ./donkeys { Donkey }
 import ./fair { Fair, FairNumber, deal_round }
-import ./hunch { first_suspect }
+import ./hunch { first_solid_dot }
 import ./odds { odds_for_next_card, safer_side }
 import ./round { Move, Round }
 
@@ -45,16 +45,16 @@ fn play(take round: Round) -> Round {
 // He never guesses, so he peeks at every card and takes half pay.
 pub fn next_move(round: Round) -> Move {
   // He calls in place of banking just when one or two solid dots are left, and calls the first.
-  claim if result == :bank { round.suspects().size > 2 }
+  claim if result == :bank { round.solid_dots().size > 2 }
   claim if result == :call {
-    round.suspects().size <= 2 and round.hunch == first_suspect(round)
+    round.solid_dots().size <= 2 and round.hunch == first_solid_dot(round)
   }
 
   if round.allows(:peek) { return :peek }
   if round.card_in_hand() is some(card) { return :place(safer_side(round, card)) }
   if round.allows(:draw) and is_worth_drawing(round) { return :draw }
-  if round.suspects().size > 2 { return :bank }
-  guess = first_suspect(round)
+  if round.solid_dots().size > 2 { return :bank }
+  guess = first_solid_dot(round)
   if round.hunch == guess { :call } else { :choose_hunch(guess) }
 }
 

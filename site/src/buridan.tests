@@ -10,7 +10,7 @@ test "he plays fair 1 as a separate model of him did" {
   expect rounds.map(round => round.turns.size) == [7, 8, 4, 7, 3]
   expect rounds.map(round => round.call) == [none, some(:right), none, some(:right), none]
   expect rounds.map(round => round.winnings()) == [28, 144, 0, 280, 0]
-  expect rounds[0].suspects().size == 3
+  expect rounds[0].solid_dots().size == 3
 }
 
 test "in fair 4 he calls the wrong one of Clover's last two dots" {
@@ -25,7 +25,7 @@ test "he stops by calling the first dot if one or two are left, and else by bank
   donkey: Donkey,
 ) {
   round = play(deal_round(number, donkey))
-  dots = round.suspects().sorted_by(tastes => (tastes.hay, tastes.carrots, tastes.thistles))
+  dots = round.solid_dots().sorted_by(tastes => (tastes.hay, tastes.carrots, tastes.thistles))
   if round.phase == :banked and dots.size <= 2 {
     expect round.call is not none and round.hunch == dots[0]
   } else {

@@ -73,7 +73,7 @@ test "a dealt round matches a plain model" (number: FairNumber, donkey: Donkey, 
   actual = model.differences(round, truth)
   expect actual[..actual.size - 1].all(difference => difference.abs() <= donkey.patience)
   expect (round.phase == :walked) == (actual[actual.size - 1].abs() > donkey.patience)
-  expect round.notebook.entries == model.dots(round)
+  expect round.notebook.dots == model.dots(round)
 }
 
 test "a whole fair's hunches and purse match a plain model" (number: FairNumber, seed: Int) {

@@ -15,28 +15,28 @@ spec fn comes_before(first: Tastes, second: Tastes) -> Bool {
 // A taste has fewer than ten values, so each food can have a digit.
 fn rank(tastes: Tastes) -> Int { 100 * tastes.hay + 10 * tastes.carrots + tastes.thistles }
 
-pub fn first_suspect(round: Round) -> Tastes {
-  claim round.suspects().has(result)
-  claim every other in round.suspects() { not comes_before(other, result) }
+pub fn first_solid_dot(round: Round) -> Tastes {
+  claim round.solid_dots().has(result)
+  claim every other in round.solid_dots() { not comes_before(other, result) }
 
-  round.suspects().min_by(rank) else panic("the true tastes are always a suspect")
+  round.solid_dots().min_by(rank) else panic("the true tastes are always a solid dot")
 }
 
 // The solid dot that follows the hunch, by hay, then carrots, then thistles, going round.
 pub fn next_hunch(round: Round) -> Tastes {
-  claim round.suspects().has(result)
+  claim round.solid_dots().has(result)
   claim if round.hunch is some(hunch)
-      and round.suspects().any(other => comes_before(hunch, other)) {
-    comes_before(hunch, result) and every other in round.suspects() {
+      and round.solid_dots().any(other => comes_before(hunch, other)) {
+    comes_before(hunch, result) and every other in round.solid_dots() {
       not (comes_before(hunch, other) and comes_before(other, result))
     }
   } else {
-    result == first_suspect(round)
+    result == first_solid_dot(round)
   }
 
-  hunch = round.hunch else return first_suspect(round)
-  later = round.suspects().filter(tastes => rank(tastes) > rank(hunch))
-  later.min_by(rank) else first_suspect(round)
+  hunch = round.hunch else return first_solid_dot(round)
+  later = round.solid_dots().filter(tastes => rank(tastes) > rank(hunch))
+  later.min_by(rank) else first_solid_dot(round)
 }
 
 // What would happen to the stacks, and to a donkey whose tastes were the hunch.

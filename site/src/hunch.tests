@@ -15,7 +15,7 @@ test "the next hunch visits each solid dot once, in order, and goes round" (
   }
 
   if round.is_over() { return }
-  dots = round.suspects().sorted_by(tastes => (tastes.hay, tastes.carrots, tastes.thistles))
+  dots = round.solid_dots().sorted_by(tastes => (tastes.hay, tastes.carrots, tastes.thistles))
   for dot in dots + [dots[0]] {
     round.play(:choose_hunch(next_hunch(round)))
     expect round.hunch == dot

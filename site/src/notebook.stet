@@ -11,21 +11,22 @@ pub fn Sighting.hooves_fit(self, tastes: Tastes, patience: Patience) -> Bool {
   @stacks.are_balanced(tastes, patience) == @stayed
 }
 
-pub type Notebook { pub readonly sightings: List<Sighting>, pub readonly entries: List<Tastes> }
+// A set of tastes that's still in the notebook is called a dot, since that's how it's drawn.
+pub type Notebook { pub readonly sightings: List<Sighting>, pub readonly dots: List<Tastes> }
   // It keeps every set of tastes that fits the ears so far, and no other.
   claim every tastes: Tastes {
-    @entries.has(tastes) == every sighting in @sightings { sighting.ears_fit(tastes) }
+    @dots.has(tastes) == every sighting in @sightings { sighting.ears_fit(tastes) }
   }
   // None is there twice, which would skew the tally and the odds.
-  claim @entries.all_distinct(tastes => tastes)
+  claim @dots.all_distinct(tastes => tastes)
 
-pub fn Notebook.new() -> Notebook { Notebook { sightings: [], entries: all_tastes() } }
+pub fn Notebook.new() -> Notebook { Notebook { sightings: [], dots: all_tastes() } }
 
 pub fn Notebook.note(edit self, sighting: Sighting) {
   claim @sightings == old @sightings + [sighting]
 
   @sightings.push(sighting)
-  @entries.retain(tastes => sighting.ears_fit(tastes))
+  @dots.retain(tastes => sighting.ears_fit(tastes))
 }
 
 // The notebook as it was when it had only this many sightings.
@@ -34,13 +35,14 @@ pub fn Notebook.as_of(self, count: Size) -> Notebook {
   claim result.sightings == @sightings[..count]
 
   sightings = @sightings[..count]
-  entries = all_tastes().filter(tastes => sightings.all(sighting => sighting.ears_fit(tastes)))
-  Notebook { sightings, entries }
+  dots = all_tastes().filter(tastes => sightings.all(sighting => sighting.ears_fit(tastes)))
+  Notebook { sightings, dots }
 }
 
-// The entries that also explain why the donkey stayed or walked. Ears can't tell mild tastes from
-// strong ones in the same proportions, but a donkey with the strong ones would have left sooner.
-pub fn Notebook.suspects(self, patience: Patience) -> List<Tastes> {
+// A dot is solid if it also explains why the donkey stayed or walked, and otherwise it's hollow.
+// Ears can't tell mild tastes from strong ones in the same proportions, but a donkey with the
+// strong ones would have left sooner.
+pub fn Notebook.solid_dots(self, patience: Patience) -> List<Tastes> {
   claim every tastes: Tastes {
     result.has(tastes) == every sighting in @sightings {
       sighting.ears_fit(tastes) and sighting.hooves_fit(tastes, patience)
@@ -49,11 +51,11 @@ pub fn Notebook.suspects(self, patience: Patience) -> List<Tastes> {
 
   claim result.all_distinct(tastes => tastes)
 
-  @entries.filter(tastes => @sightings.all(sighting => sighting.hooves_fit(tastes, patience)))
+  @dots.filter(tastes => @sightings.all(sighting => sighting.hooves_fit(tastes, patience)))
 }
 
-pub fn Notebook.is_suspect(self, tastes: Tastes, patience: Patience) -> Bool {
-  claim result == @suspects(patience).has(tastes)
+pub fn Notebook.is_solid(self, tastes: Tastes, patience: Patience) -> Bool {
+  claim result == @solid_dots(patience).has(tastes)
 
   @sightings.all(sighting => sighting.ears_fit(tastes) and sighting.hooves_fit(tastes, patience))
 }

@@ -18,14 +18,14 @@ pub fn Odds.percent(self) -> Int {
 }
 
 pub fn odds_for(round: Round, card: Mix, side: Side) -> Odds {
-  // Each suspect counts once, and counts as staying if this card would leave it within its
+  // Each solid dot counts once, and counts as staying if this card would leave it within its
   // patience.
-  claim result.out_of == round.suspects().size
-  claim result.stays == round.suspects().count(tastes => would_stay(round, card, side, tastes))
+  claim result.out_of == round.solid_dots().size
+  claim result.stays == round.solid_dots().count(tastes => would_stay(round, card, side, tastes))
 
-  suspects = round.suspects()
-  stays = count_staying(suspects, round.stacks.adding(card, side), round.patience)
-  Odds { stays, out_of: suspects.size }
+  solid_dots = round.solid_dots()
+  stays = count_staying(solid_dots, round.stacks.adding(card, side), round.patience)
+  Odds { stays, out_of: solid_dots.size }
 }
 
 spec fn would_stay(round: Round, card: Mix, side: Side, tastes: Tastes) -> Bool {
@@ -40,29 +40,29 @@ pub fn past_odds(round: Round, index: Size, side: Side) -> Odds {
 
   notebook = round.notebook.as_of(index)
   stacks = notebook.sightings.last()?.stacks else Stacks {}
-  suspects = notebook.suspects(round.patience)
-  stays = count_staying(suspects, stacks.adding(round.turns[index].card, side), round.patience)
-  Odds { stays, out_of: suspects.size }
+  solid_dots = notebook.solid_dots(round.patience)
+  stays = count_staying(solid_dots, stacks.adding(round.turns[index].card, side), round.patience)
+  Odds { stays, out_of: solid_dots.size }
 }
 
 // The odds of getting through the next card, for someone who puts it on its safer side.
 pub fn odds_for_next_card(round: Round) -> Odds? {
   size = try card_sizes.get(round.turns.size)
-  forecast(cards_of_size(size), round.stacks, round.suspects(), round.patience)
+  forecast(cards_of_size(size), round.stacks, round.solid_dots(), round.patience)
 }
 
-fn forecast(cards: [Mix], stacks: Stacks, suspects: [Tastes], patience: Patience) -> Odds {
+fn forecast(cards: [Mix], stacks: Stacks, solid_dots: [Tastes], patience: Patience) -> Odds {
   stays = cards.sum(
     card => max(
-      count_staying(suspects, stacks.adding(card, :left), patience),
-      count_staying(suspects, stacks.adding(card, :right), patience),
+      count_staying(solid_dots, stacks.adding(card, :left), patience),
+      count_staying(solid_dots, stacks.adding(card, :right), patience),
     )
   )
-  Odds { stays, out_of: cards.size * suspects.size }
+  Odds { stays, out_of: cards.size * solid_dots.size }
 }
 
-fn count_staying(suspects: [Tastes], stacks: Stacks, patience: Patience) -> Size {
-  suspects.count(tastes => stacks.are_balanced(tastes, patience))
+fn count_staying(solid_dots: [Tastes], stacks: Stacks, patience: Patience) -> Size {
+  solid_dots.count(tastes => stacks.are_balanced(tastes, patience))
 }
 
 // If the odds are the same, this is the side that the ears lean away from.

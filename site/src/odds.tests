@@ -16,7 +16,7 @@ fn after_one_hay() -> Round {
   round
 }
 
-test "a side's odds are the share of suspects that would stay" {
+test "a side's odds are the share of solid dots that would stay" {
   round = after_one_hay()
   expect odds_for(round, Mix { hay: 2 }, :left) == Odds { stays: 36, out_of: 108 }
   expect odds_for(round, Mix { hay: 2 }, :right) == Odds { stays: 108, out_of: 108 }
@@ -43,7 +43,7 @@ test "a placed card's odds stay those that a peek gave, as a dealt round goes on
   }
 }
 
-test "the next card's odds match a plain count over every card and suspect" {
+test "the next card's odds match a plain count over every card and solid dot" {
   var stays = 0
   for (h, c, t) in [(2, 0, 0), (0, 2, 0), (0, 0, 2), (1, 1, 0), (1, 0, 1), (0, 1, 1)] {
     var left = 0, right = 0
@@ -70,21 +70,21 @@ test "the odds and the forecast match a plain model at each turn of a dealt roun
   set_time_limit(120s)
   var round = deal_round(number, donkey)
   while round.allows(:draw) {
-    suspects = model.solid_dots(round)
+    solid_dots = model.solid_dots(round)
     cards = cards_of_size(card_sizes[round.turns.size])
     stays = cards.sum(
       card => max(
-        model.stays(round, suspects, card, :left),
-        model.stays(round, suspects, card, :right),
+        model.stays(round, solid_dots, card, :left),
+        model.stays(round, solid_dots, card, :right),
       )
     )
-    expect odds_for_next_card(round) == Odds { stays, out_of: cards.size * suspects.size }
+    expect odds_for_next_card(round) == Odds { stays, out_of: cards.size * solid_dots.size }
 
     round.play(:draw)
     held = round.card_in_hand() else panic("a card was just drawn")
     for side in Side.all {
       expect odds_for(round, held, side)
-        == Odds { stays: model.stays(round, suspects, held, side), out_of: suspects.size }
+        == Odds { stays: model.stays(round, solid_dots, held, side), out_of: solid_dots.size }
     }
 
     round.play(:place(safer_side(round, held)))

@@ -45,7 +45,7 @@ pub type Round {
   claim every sighting in @notebook.sightings {
     sighting.ears_fit(@tastes) and sighting.hooves_fit(@tastes, @patience)
   }
-  claim @notebook.entries.has(@tastes)
+  claim @notebook.dots.has(@tastes)
   claim @stacks == (@notebook.sightings.last()?.stacks else Stacks {})
   // A donkey that walks takes the whole pot, and nothing else ever takes from it.
   claim @pot == if @phase == :walked { 0 } else { @turns.sum(turn => turn.coins) }
@@ -54,7 +54,7 @@ pub type Round {
   // A peek is only ever at the card in hand.
   claim if @has_peeked { @phase == :holding }
   // A hunch explains all that the donkey has done, unless that was to walk.
-  claim if @hunch is some(hunch) and @phase != :walked { @notebook.is_suspect(hunch, @patience) }
+  claim if @hunch is some(hunch) and @phase != :walked { @notebook.is_solid(hunch, @patience) }
   claim if @has_just_lost_hunch { @hunch is none and @phase == :between_cards }
   // A call ends the round, and is right exactly when the hunch is the donkey's tastes.
   claim if @call is some(call) {
@@ -172,7 +172,7 @@ pub fn Round.revealed_card(self, index: Size) -> Mix? {
 }
 
 // The tastes that explain all that the donkey has done.
-pub fn Round.suspects(self) -> List<Tastes> {
+pub fn Round.solid_dots(self) -> List<Tastes> {
   claim result.has(@tastes)
   claim if @hunch is some(hunch) and not @is_over() { result.has(hunch) }
   claim result.all_distinct(tastes => tastes)
@@ -182,7 +182,7 @@ pub fn Round.suspects(self) -> List<Tastes> {
     }
   }
 
-  @notebook.suspects(@patience)
+  @notebook.solid_dots(@patience)
 }
 
 // What the round's nth card adds to the pot, if it's placed without a peek.
@@ -217,7 +217,7 @@ pub fn Round.allows(self, move: Move) -> Bool {
     :place(_) => @phase == :holding
     :bank => @can_bank()
     :call => @can_bank() and @hunch is not none
-    :choose_hunch(tastes) => @can_choose_hunch() and @notebook.is_suspect(tastes, @patience)
+    :choose_hunch(tastes) => @can_choose_hunch() and @notebook.is_solid(tastes, @patience)
     :clear_hunch => @phase == :between_cards and @hunch is not none
   }
 }
@@ -291,9 +291,10 @@ pub fn Round.play(edit self, move: Move) {
   // is cleared on request between cards, or when the donkey stays and it's no longer a solid dot.
   claim @hunch == match move {
     _ if old @is_over() or (old @hunch is not none and @phase == :holding) => old @hunch
-    :choose_hunch(tastes) if @suspects().has(tastes) => some(tastes)
+    :choose_hunch(tastes) if @solid_dots().has(tastes) => some(tastes)
     :clear_hunch => none
-    :place(_) if old @hunch is some(hunch) and not @is_over() and not @suspects().has(hunch) => none
+    :place(_) if old @hunch is some(hunch) and not @is_over() and not @solid_dots().has(hunch) =>
+      none
     else => old @hunch
   }
 
@@ -335,7 +336,7 @@ fn Round.place(edit self, side: Side) {
   @pot = if stayed { @pot + coins } else { 0 }
   @phase = if stayed { :between_cards } else { :walked }
   @has_peeked = false
-  if stayed and @hunch is some(hunch) and not @notebook.is_suspect(hunch, @patience) {
+  if stayed and @hunch is some(hunch) and not @notebook.is_solid(hunch, @patience) {
     @hunch = none
     @has_just_lost_hunch = true
   }

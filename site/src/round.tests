@@ -72,7 +72,7 @@ test "a hunch that the donkey's staying rules out is cleared, which is told unti
     round.play(move)
   }
 
-  expect round.notebook.entries.has(too_keen) and round.hunch is none and round.has_just_lost_hunch
+  expect round.notebook.dots.has(too_keen) and round.hunch is none and round.has_just_lost_hunch
   round.play(each(Move.draw, Move.bank, Move.choose_hunch(tastes)))
   expect not round.has_just_lost_hunch
 }

@@ -29,11 +29,12 @@ pub fn known_gap(round: Round, index: Size) -> Int? {
   spec then = round.notebook.sightings[index].stacks
   claim if result is some(gap) { gap == round.true_gap(then) }
   claim (result is not none)
-    == (round.is_over()
-      or every tastes in round.suspects() { then.difference(tastes).abs() == round.true_gap(then) })
+    == (round.is_over() or every tastes in round.solid_dots() {
+      then.difference(tastes).abs() == round.true_gap(then)
+    })
 
   stacks = round.notebook.sightings[index].stacks
   if round.revealed_tastes() is some(tastes) { return stacks.difference(tastes).abs() }
-  gaps = round.suspects().map(tastes => stacks.difference(tastes).abs())
+  gaps = round.solid_dots().map(tastes => stacks.difference(tastes).abs())
   if gaps.all(gap => gap == gaps[0]) { gaps[0] } else { none }
 }

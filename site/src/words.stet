@@ -83,15 +83,15 @@ pub fn outcome(round: Round) -> Text {
 
 // The number of solid dots, and then what a call would bank if it were right and if it were wrong.
 pub fn offer(round: Round) -> Text {
-  "1 in {round.suspects().size}: {Call.right.pays(round.pot)} or {Call.wrong.pays(round.pot)}"
+  "1 in {round.solid_dots().size}: {Call.right.pays(round.pot)} or {Call.wrong.pays(round.pot)}"
 }
 
 pub fn effect(call: Call, pot: Int) -> Text {
   "{if call == :right { "doubled" } else { "halved" }} a pot of {pot}"
 }
 
-pub fn taste_range(suspects: [Tastes], food: Food) -> Text {
-  values = suspects.map(tastes => tastes.for_food(food)).sorted()
+pub fn taste_range(solid_dots: [Tastes], food: Food) -> Text {
+  values = solid_dots.map(tastes => tastes.for_food(food)).sorted()
   (lowest, highest) = (values[0], values[values.size - 1])
   if lowest == highest { signed(lowest) } else { "{signed(lowest)} to {signed(highest)}" }
 }

@@ -49,8 +49,8 @@ pub proof fn past_odds_are_the_peeks(earlier: Round, later: Round, card: Mix, si
 
   then = later.notebook.as_of(earlier.turns.size)
   same_dots_count_alike(
-    then.suspects(later.patience),
-    earlier.suspects(),
+    then.solid_dots(later.patience),
+    earlier.solid_dots(),
     earlier.stacks.adding(card, side),
     later.patience,
   )

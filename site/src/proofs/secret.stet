@@ -39,7 +39,7 @@ pub proof fn rounds_stay_alike(first: Round, second: Round, move: Move) {
 
 pub proof fn rounds_answer_alike(first: Round, second: Round) {
   require first.looks_like(second)
-  claim first.ears() == second.ears() and first.suspects() == second.suspects()
+  claim first.ears() == second.ears() and first.solid_dots() == second.solid_dots()
   claim first.pay() == second.pay()
   claim every move: Move { first.allows(move) == second.allows(move) }
   claim if not first.is_over() {
@@ -73,7 +73,7 @@ pub proof fn hunches_are_alike(first: Round, second: Round, tastes: Tastes, card
 pub proof fn a_hunch_changes_nothing_else(first: Round, second: Round, move: Move, card: Mix) {
   require first.is_same_but_for_hunch(second)
   claim first.card_in_hand() == second.card_in_hand() and first.ears() == second.ears()
-  claim first.suspects() == second.suspects() and first.winnings() == second.winnings()
+  claim first.solid_dots() == second.solid_dots() and first.winnings() == second.winnings()
   claim every side: Side { odds_for(first, card, side) == odds_for(second, card, side) }
   claim odds_for_next_card(first) == odds_for_next_card(second)
   claim if move != :call and first.after(move) returns one and second.after(move) returns other {

@@ -7,7 +7,7 @@ import ./food_art { FoodIcon }
 pub view Crib(round: Round) {
   <p class="crib" aria-hidden="true">
     for food in Food.all {
-      <span><FoodIcon food={food}/>{taste_range(round.suspects(), food)}</span>
+      <span><FoodIcon food={food}/>{taste_range(round.solid_dots(), food)}</span>
     }
   </p>
 }

@@ -15,7 +15,7 @@ test "a hunch does the sums, is fixed while a card is in hand, and goes when it'
   tab.click(css(dot(0, -2, 2)))
   expect text_of(tab, ".hunch-tastes strong") == "By your hunch"
   expect text_of(tab, ".hunch-tastes > span") == "Hay 0 | Carrots −2 | Thistles +2"
-  expect tab.count(css("{dot(0, -2, 2)} .hunch")) == 1 and tab.count(css(".entry .hunch")) == 1
+  expect tab.count(css("{dot(0, -2, 2)} .hunch")) == 1 and tab.count(css(".dot .hunch")) == 1
   expect figures(tab) == "Left cart 0 | Right cart 0"
 
   tab.click("Draw a card")
@@ -33,7 +33,7 @@ test "a hunch does the sums, is fixed while a card is in hand, and goes when it'
   expect hunch_of(tab) == "0 −2 +2" and figures(tab) == held
 
   tab.click("Add left")
-  expect text_of(tab, ".pot text") == "20" and tab.count(css("{dot(0, -2, 2)} .cleared")) == 1
+  expect text_of(tab, ".pot text") == "20" and tab.count(css("{dot(0, -2, 2)} .hollow")) == 1
   tab.click(css(dot(0, -2, 2)))
   tab.reload()
   expect tab.is_visible(ruled_out) and hunch_of(tab) == "" and tab.count(css(".hunch")) == 0
@@ -62,7 +62,7 @@ test "a hunch stays marked once the round is over, and the next round starts wit
   tab = open_fair_one()
   for key in ["d", "left", "h", "b", "h"] { tab.press(key) }
   tab.click(css(each(dot(-2, -2, -2), dot(2, -1, -1))))
-  expect tab.count(css("{dot(-2, -2, -2)} .hunch")) == 1 and tab.count(css(".entry .hunch")) == 1
+  expect tab.count(css("{dot(-2, -2, -2)} .hunch")) == 1 and tab.count(css(".dot .hunch")) == 1
   tab.press("n")
   expect hunch_of(tab) == "" and tab.count(css(".hunch")) == 0
 }

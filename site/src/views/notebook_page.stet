@@ -10,18 +10,18 @@ import ./taste_map { TasteMap }
 const taste_count = all_tastes().size
 
 pub view NotebookPage(round: Round, on.move: Move) {
-  live suspects = round.suspects()
+  live solid_dots = round.solid_dots()
 
   <aside aria-label="Notebook">
     <header>
       <h2>"Notebook"</h2>
       <p class="tally">
-        <strong>"{round.notebook.entries.size}"</strong>" of {taste_count} tastes fit the ears"
+        <strong>"{round.notebook.dots.size}"</strong>" of {taste_count} tastes fit the ears"
       </p>
     </header>
     <section>
       <h3>"What one piece may be worth"</h3>
-      for food in Food.all { <Likelihoods food={food} suspects={@suspects}/> }
+      for food in Food.all { <Likelihoods food={food} solid_dots={@solid_dots}/> }
     </section>
     <section>
       <h3>"Every set of tastes that’s left"</h3>
@@ -41,18 +41,18 @@ pub view NotebookPage(round: Round, on.move: Move) {
   </aside>
 }
 
-// A cell for each value that the food could have, filled by the share of suspects that have it.
-view Likelihoods(food: Food, suspects: [Tastes]) {
+// A cell for each value that the food could have, filled by the share of solid dots that have it.
+view Likelihoods(food: Food, solid_dots: [Tastes]) {
   <div class="likelihoods food-{food.name}">
     <FoodIcon food={food}/>
     <b>{food.title}</b>
     for taste in taste_scale {
-      count = suspects.count(tastes => tastes.for_food(food) == taste)
+      count = solid_dots.count(tastes => tastes.for_food(food) == taste)
       if count == 0 {
         <s aria-hidden="true">{signed(taste)}</s>
       } else {
         <span class="possible">
-          <i style.height="{100 * count / suspects.size}%"></i>{signed(taste)}
+          <i style.height="{100 * count / solid_dots.size}%"></i>{signed(taste)}
         </span>
       }
     }

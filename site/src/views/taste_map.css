@@ -9,10 +9,10 @@ text { font-size: 9px; text-anchor: middle }
 rect { fill: transparent }
 .ready { cursor: pointer }
 .hunch { fill: var(--hunch); stroke: var(--pen); stroke-width: 1.5; border: 1.5px solid var(--pen); border-radius: 2px; background: var(--hunch) }
-.suspect { fill: var(--pen); stroke: var(--pen); background: var(--pen) }
-.cleared { fill: var(--paper); stroke: var(--faint-ink); border: 1px solid }
-.bolts { fill: #f2583a }
-.halved { background: linear-gradient(90deg, #f2583a 50%, var(--pen) 50%) }
+.solid { fill: var(--pen); stroke: var(--pen); background: var(--pen) }
+.hollow { fill: var(--paper); stroke: var(--faint-ink); border: 1px solid }
+.walks { fill: #f2583a }
+.half-red { background: linear-gradient(90deg, #f2583a 50%, var(--pen) 50%) }
 .truth { fill: none; stroke: var(--risk); stroke-width: 2.5; border: 2px solid var(--risk) }
 
 /* There's room for its longest form, since a page that got shorter could move the controls. */

@@ -1,5 +1,5 @@
-// A dot for each of the notebook's entries. There's a grid for each value of thistles, in which hay
-// goes across and carrots go up.
+// The notebook's dots. There's a grid for each value of thistles, in which hay goes across and
+// carrots go up.
 import ../food { Taste, Tastes, highest_taste, lowest_taste, taste_scale }
 import ../hunch { move_for_dot }
 import ../round { Move, Round }
@@ -17,22 +17,22 @@ fn describe(tastes: Tastes) -> Text {
 }
 
 pub view TasteMap(round: Round, on.move: Move) {
-  live suspects = round.suspects()
+  live solid_dots = round.solid_dots()
 
   <div class="grids">
     for thistles in taste_scale {
-      entries = round.notebook.entries.filter(tastes => tastes.thistles == thistles)
+      dots = round.notebook.dots.filter(tastes => tastes.thistles == thistles)
       <svg
         viewBox="0 0 102 112"
         role="img"
-        aria-label="{entries.size} left with thistles at {signed(thistles)}"
+        aria-label="{dots.size} left with thistles at {signed(thistles)}"
       >
         <Grid thistles={thistles}/>
-        for tastes in entries key (tastes.hay, tastes.carrots) {
+        for tastes in dots key (tastes.hay, tastes.carrots) {
           // A keyboard reaches the dots by Next hunch.
           <g
             role="presentation"
-            class="entry"
+            class="dot"
             class.ready={round.allows(move_for_dot(round, tastes))}
             data-tip={describe(tastes)}
             transform="translate({across(tastes.hay)} {down(tastes.carrots)})"
@@ -40,8 +40,8 @@ pub view TasteMap(round: Round, on.move: Move) {
           >
             // The whole square takes a click, since a dot is small for a finger.
             <rect class.hunch={round.hunch == tastes} x="-7" y="-7" width="14" height="14" rx="2"/>
-            <circle class={if @suspects.has(tastes) { "suspect" } else { "cleared" }} r="4.5"/>
-            if round.has_peeked and @suspects.has(tastes) {
+            <circle class={if @solid_dots.has(tastes) { "solid" } else { "hollow" }} r="4.5"/>
+            if round.has_peeked and @solid_dots.has(tastes) {
               <Warnings round={round} tastes={tastes}/>
             }
             if round.revealed_tastes() == tastes { <circle class="truth" r="8"/> }
@@ -52,19 +52,19 @@ pub view TasteMap(round: Round, on.move: Move) {
   </div>
   <p class="legend">
     <span>"Hay goes across, and carrots go up."</span>
-    <span><i class="suspect"></i>"{@suspects.size} could be true."</span>
-    if round.hunch is some(hunch) and round.notebook.entries.has(hunch) {
+    <span><i class="solid"></i>"{@solid_dots.size} could be true."</span>
+    if round.hunch is some(hunch) and round.notebook.dots.has(hunch) {
       <span><i class="hunch"></i>"Your hunch."</span>
     }
-    if round.notebook.entries.size > @suspects.size {
+    if round.notebook.dots.size > @solid_dots.size {
       <span>
-        <i class="cleared"></i>
-        "{round.notebook.entries.size - @suspects.size} would have walked "
+        <i class="hollow"></i>
+        "{round.notebook.dots.size - @solid_dots.size} would have walked "
         if round.phase == :walked { "at another time." } else { "by now." }
       </span>
     }
     if round.has_peeked {
-      <span><i class="halved"></i>"Walks if the card goes on a red side."</span>
+      <span><i class="half-red"></i>"Walks if the card goes on a red side."</span>
     }
     if round.is_over() { <span><i class="truth"></i>"The true one."</span> }
   </p>
@@ -76,7 +76,7 @@ view Warnings(round: Round, tastes: Tastes) {
 
   for side in Side.all {
     if not round.stacks.adding(card, side).are_balanced(tastes, round.patience) {
-      <path class="bolts if-{side.name}" d="M0-6a6 6 0 0 {Int(side)} 0 12z"/>
+      <path class="walks if-{side.name}" d="M0-6a6 6 0 0 {Int(side)} 0 12z"/>
     }
   }
 }
