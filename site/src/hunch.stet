@@ -52,8 +52,5 @@ pub fn outlook(round: Round, hunch: Tastes, card: Mix, side: Side) -> Outlook {
   claim result.walks == (result.apart > round.patience)
 
   stacks = round.stacks.adding(card, side)
-  Outlook {
-    apart: stacks.difference(hunch).abs(),
-    walks: not stacks.are_balanced(hunch, round.patience),
-  }
+  Outlook { apart: stacks.apart(hunch), walks: not stacks.are_balanced(hunch, round.patience) }
 }

@@ -116,7 +116,7 @@ pub spec fn Round.is_same_but_for_hunch(self, other: Round) -> Bool {
 
 pub spec fn Round.has_right_hunch(self) -> Bool { @hunch == @tastes }
 
-pub spec fn Round.true_gap(self, stacks: Stacks) -> Int {
+pub spec fn Round.true_apart(self, stacks: Stacks) -> Int {
   (@tastes.worth(stacks.left) - @tastes.worth(stacks.right)).abs()
 }
 

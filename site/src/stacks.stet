@@ -41,6 +41,13 @@ pub fn Stacks.adding(self, card: Mix, side: Side) -> Stacks {
 // How much better the right stack seems than the left. It's negative if the left seems better.
 pub fn Stacks.difference(self, tastes: Tastes) -> Int { tastes.worth(@right) - tastes.worth(@left) }
 
+// How far apart the stacks' worth is, whichever seems better.
+pub fn Stacks.apart(self, tastes: Tastes) -> Int {
+  claim result == (tastes.worth(@left) - tastes.worth(@right)).abs()
+
+  @difference(tastes).abs()
+}
+
 pub fn Stacks.ears(self, tastes: Tastes) -> Ears {
   claim (result == :left) == (tastes.worth(@left) > tastes.worth(@right))
   claim (result == :right) == (tastes.worth(@right) > tastes.worth(@left))
@@ -52,7 +59,7 @@ pub fn Stacks.ears(self, tastes: Tastes) -> Ears {
 pub fn Stacks.are_balanced(self, tastes: Tastes, patience: Patience) -> Bool {
   claim result == (-patience <= tastes.worth(@left) - tastes.worth(@right) <= patience)
 
-  @difference(tastes).abs() <= patience
+  @apart(tastes) <= patience
 }
 
 // The stacks without the food that they have in common, which makes no difference to any donkey.

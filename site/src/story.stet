@@ -19,22 +19,21 @@ pub fn note(round: Round, index: Size) -> Text {
   left = past_odds(round, index, :left).percent()
   right = past_odds(round, index, :right).percent()
   choice = "{food} Added {turn.side.name}. Odds were {left}% left, {right}% right."
-  if known_gap(round, index) is some(gap) { "{choice} {gap} apart." } else { choice }
+  if known_apart(round, index) is some(apart) { "{choice} {apart} apart." } else { choice }
 }
 
 // How far apart a turn left the stacks' worth. That would give the tastes away, so until the round
 // is over it's none unless every solid dot gives the same figure.
-pub fn known_gap(round: Round, index: Size) -> Int? {
+pub fn known_apart(round: Round, index: Size) -> Int? {
   require index < round.turns.size
   spec then = round.notebook.sightings[index].stacks
-  claim if result is some(gap) { gap == round.true_gap(then) }
+  claim if result is some(apart) { apart == round.true_apart(then) }
   claim (result is not none)
-    == (round.is_over() or every tastes in round.solid_dots() {
-      then.difference(tastes).abs() == round.true_gap(then)
-    })
+    == (round.is_over()
+      or every tastes in round.solid_dots() { then.apart(tastes) == round.true_apart(then) })
 
   stacks = round.notebook.sightings[index].stacks
-  if round.revealed_tastes() is some(tastes) { return stacks.difference(tastes).abs() }
-  gaps = round.solid_dots().map(tastes => stacks.difference(tastes).abs())
-  if gaps.all(gap => gap == gaps[0]) { gaps[0] } else { none }
+  if round.revealed_tastes() is some(tastes) { return stacks.apart(tastes) }
+  figures = round.solid_dots().map(tastes => stacks.apart(tastes))
+  if figures.all(apart => apart == figures[0]) { figures[0] } else { none }
 }

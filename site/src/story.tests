@@ -31,7 +31,7 @@ test "the card in hand has just its food, so that its note isn't a free peek" {
   expect note(clover_after("LLL", then: [:draw, :peek]), 3) == "Card 4: 1 hay, 2 carrots."
 }
 
-test "a gap is left out until the solid dots agree on it, or the round is over" {
+test "how far apart is left out until the solid dots agree on it, or the round is over" {
   // The ears say that a carrot is worth -1 or -2.
   unsure = "Card 1: 1 carrot. Added left. Odds were 100% left, 100% right."
   expect note(clover_after("L"), 0) == unsure

@@ -5,8 +5,8 @@ import ../words { lean }
 
 pub view Trail(round: Round, tastes: Tastes) {
   live differences = round.notebook.sightings.map(sighting => sighting.stacks.difference(tastes))
-  live reach =
-    max(round.patience + 2, @differences.map(difference => difference.abs()).max() else 0)
+  live apart = round.notebook.sightings.map(sighting => sighting.stacks.apart(tastes))
+  live reach = max(round.patience + 2, @apart.max() else 0)
   live edge = 90 * round.patience / @reach
   live row_height = 140 / max(@differences.size, 5)
 
@@ -34,11 +34,11 @@ pub view Trail(round: Round, tastes: Tastes) {
       }
       for index, difference in @differences key index {
         <g
-          class.too-far={difference.abs() > round.patience}
+          class.too-far={@apart[index] > round.patience}
           transform="translate({90 * difference / @reach} {(index + 1) * @row_height})"
         >
           <circle r="7.5"/>
-          <text y="3.5">"{difference.abs()}"</text>
+          <text y="3.5">"{@apart[index]}"</text>
         </g>
       }
     </svg>

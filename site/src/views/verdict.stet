@@ -21,7 +21,7 @@ pub view Verdict(tastes: Tastes) {
       }
       <p class="sums">
         "Left was worth {number(tastes.worth(@stacks.left))} and right {number(tastes.worth(@stacks.right))}. "
-        "That’s {@stacks.difference(tastes).abs()} apart, against a patience of {game.round.patience}."
+        "That’s {@stacks.apart(tastes)} apart, against a patience of {game.round.patience}."
       </p>
       if game.round.forgone_card() is some(card) {
         <p class="hindsight">{hindsight(game.round, tastes, card)}</p>
