@@ -1,4 +1,4 @@
-// A slow, plain model of a round, which the tests of fair, odds and story compare with the game. It
+// A slow, plain model of a round, which the tests of fair, odds and notes compare with the game. It
 // shares no sums with the game, so it checks the helpers that the claims take on trust.
 import ./food { Mix, Tastes, all_tastes }
 import ./round { Round, true_tastes, whole_deck }

@@ -39,7 +39,7 @@ pub fn past_odds(round: Round, index: Size, side: Side) -> Odds {
   require index < round.turns.size
 
   notebook = round.notebook.as_of(index)
-  stacks = notebook.sightings.last()?.stacks else Stacks {}
+  stacks = notebook.clues.last()?.stacks else Stacks {}
   solid_dots = notebook.solid_dots(round.patience)
   stays = count_staying(solid_dots, stacks.adding(round.turns[index].card, side), round.patience)
   Odds { stays, out_of: solid_dots.size }

@@ -1,7 +1,7 @@
 // One round: one donkey, from its first card until the pot is banked or lost.
 import json { Json }
 import ./food { Mix, Tastes }
-import ./notebook { Notebook, Sighting }
+import ./notebook { Notebook, Clue }
 import ./stacks { Ears, Patience, Side, Stacks }
 
 // Every payment in a round is multiplied by its stake.
@@ -40,13 +40,13 @@ pub type Round {
   // The donkey has walked exactly when the difference exceeds its patience.
   claim (@phase == :walked)
     == ((@tastes.worth(@stacks.left) - @tastes.worth(@stacks.right)).abs() > @patience)
-  // The notebook has a truthful sighting for each turn, and never loses the true tastes.
-  claim @notebook.sightings.size == @turns.size
-  claim every sighting in @notebook.sightings {
-    sighting.ears_fit(@tastes) and sighting.hooves_fit(@tastes, @patience)
+  // The notebook has a truthful clue for each turn, and never loses the true tastes.
+  claim @notebook.clues.size == @turns.size
+  claim every clue in @notebook.clues {
+    clue.ears_fit(@tastes) and clue.hooves_fit(@tastes, @patience)
   }
   claim @notebook.dots.has(@tastes)
-  claim @stacks == (@notebook.sightings.last()?.stacks else Stacks {})
+  claim @stacks == (@notebook.clues.last()?.stacks else Stacks {})
   // A donkey that walks takes the whole pot, and nothing else ever takes from it.
   claim @pot == if @phase == :walked { 0 } else { @turns.sum(turn => turn.coins) }
   claim @pot >= 0
@@ -74,7 +74,7 @@ pub spec fn Round.is_untouched(self) -> Bool {
     and @stacks == Stacks {}
     and @pot == 0
     and @turns.is_empty()
-    and @notebook.sightings.is_empty()
+    and @notebook.clues.is_empty()
     and @hunch is none
     and not @has_just_lost_hunch
 }
@@ -177,8 +177,8 @@ pub fn Round.solid_dots(self) -> List<Tastes> {
   claim if @hunch is some(hunch) and not @is_over() { result.has(hunch) }
   claim result.all_distinct(tastes => tastes)
   claim every tastes: Tastes {
-    result.has(tastes) == every sighting in @notebook.sightings {
-      sighting.ears_fit(tastes) and sighting.hooves_fit(tastes, @patience)
+    result.has(tastes) == every clue in @notebook.clues {
+      clue.ears_fit(tastes) and clue.hooves_fit(tastes, @patience)
     }
   }
 
@@ -249,9 +249,9 @@ pub fn Round.play(edit self, move: Move) {
   // The card goes on the chosen side, the notebook sees the ears, and a balanced turn pays.
   claim if move is :place(side) and old @card_in_hand() is some(card) {
     @stacks == (old @stacks).adding(card, side)
-      and @notebook.sightings
-        == old @notebook.sightings
-          + [Sighting { stacks: @stacks, ears: @ears(), stayed: @phase != :walked }]
+      and @notebook.clues
+        == old @notebook.clues
+          + [Clue { stacks: @stacks, ears: @ears(), stayed: @phase != :walked }]
       and (@phase == :walked or (@phase == :between_cards and @pot > old @pot))
   }
 
@@ -331,7 +331,7 @@ fn Round.place(edit self, side: Side) {
   coins = if stayed { @pay() } else { 0 }
 
   @stacks = stacks
-  @notebook.note(Sighting { stacks, ears: stacks.ears(@tastes), stayed })
+  @notebook.add_clue(Clue { stacks, ears: stacks.ears(@tastes), stayed })
   @turns.push(Turn { card, side, coins })
   @pot = if stayed { @pot + coins } else { 0 }
   @phase = if stayed { :between_cards } else { :walked }

@@ -1,7 +1,7 @@
 // Plays tunes through the browser, unless the player has turned the sound off.
 import browser
 import storage
-import ./tunes { Note }
+import ./tunes { Tone }
 
 live setting = storage.slot("sound", true)
 pub live is_on = @setting.value
@@ -11,30 +11,30 @@ var audio: AudioContext? = none
 
 pub fn toggle() { @setting.set(not @is_on) }
 
-pub fn play(tune: [Note]) {
+pub fn play(tune: [Tone]) {
   if not @is_on { return }
   if @audio is none and window.supports("AudioContext") { @audio = AudioContext() }
   context = @audio else return
   var start = context.current_time
-  for note in tune {
-    schedule(context, note, start)
-    start += note.seconds
+  for tone in tune {
+    schedule(context, tone, start)
+    start += tone.seconds
   }
 }
 
-fn schedule(context: AudioContext, note: Note, start: F64) {
-  end = start + note.seconds
-  tone = OscillatorNode(context, type: if note.is_harsh { :sawtooth } else { :triangle })
-  tone.frequency.set_value_at_time(note.from, start)
-  tone.frequency.exponential_ramp_to_value_at_time(note.to, end)
+fn schedule(context: AudioContext, tone: Tone, start: F64) {
+  end = start + tone.seconds
+  oscillator = OscillatorNode(context, type: if tone.is_harsh { :sawtooth } else { :triangle })
+  oscillator.frequency.set_value_at_time(tone.from, start)
+  oscillator.frequency.exponential_ramp_to_value_at_time(tone.to, end)
 
   volume = GainNode(context)
   volume.gain.set_value_at_time(0.0, start)
-  volume.gain.linear_ramp_to_value_at_time(if note.is_harsh { 0.07 } else { 0.12 }, start + 0.015)
+  volume.gain.linear_ramp_to_value_at_time(if tone.is_harsh { 0.07 } else { 0.12 }, start + 0.015)
   volume.gain.linear_ramp_to_value_at_time(0.0, end)
 
-  tone.connect(volume)
+  oscillator.connect(volume)
   volume.connect(context.destination)
-  tone.start(start)
-  tone.stop(end)
+  oscillator.start(start)
+  oscillator.stop(end)
 }

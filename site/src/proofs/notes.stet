@@ -3,13 +3,13 @@ import ../food { Mix, Tastes }
 import ../odds { odds_for, past_odds }
 import ../round { Move, Round }
 import ../stacks { Patience, Side, Stacks }
-import ../story { note }
+import ../notes { note }
 
 // Whether the later round has gone on from the earlier one, in which this card was in hand.
 spec fn has_placed(later: Round, earlier: Round, card: Mix) -> Bool {
   earlier.card_in_hand() == card
     and later.turns.get(earlier.turns.size)?.card == card
-    and earlier.notebook.sightings.is_prefix_of(later.notebook.sightings)
+    and earlier.notebook.clues.is_prefix_of(later.notebook.clues)
     and later.patience == earlier.patience
 }
 

@@ -7,7 +7,7 @@ import ../hunch { move_for_dot, next_hunch, outlook }
 import ../odds { odds_for, odds_for_next_card, safer_side }
 import ../round { Move, Round, Stake }
 import ../stacks { Patience, Side }
-import ../story { note }
+import ../notes { note }
 import ../tunes { tune_for }
 import ../words
 

@@ -6,8 +6,8 @@
 .sign { fill: var(--paper) }
 text { fill: var(--ink); font-size: 23px; font-weight: 700; text-anchor: middle }
 
-.ready { cursor: pointer }
-.ready:hover .wood { fill: var(--gold) }
+.clickable { cursor: pointer }
+.clickable:hover .wood { fill: var(--gold) }
 
 .cart-left { --thrown-from: 120px }
 .cart-right { --thrown-from: -120px }

@@ -25,7 +25,7 @@ pub view Cart(round: Round, side: Side, on.choose) {
   <g
     role="presentation"
     class="cart cart-{side.name}"
-    class.ready={round.allows(:place(side))}
+    class.clickable={round.allows(:place(side))}
     on.click={on.choose()}
   >
     <ellipse class="shadow" rx="120" ry="9"/>

@@ -4,7 +4,7 @@ import widgets/floating { Placement }
 import ../cards { card_sizes }
 import ../fair { Fair }
 import ../round { Round }
-import ../story { note }
+import ../notes { note }
 
 const below = Placement { align: :center, gap: 8 }
 

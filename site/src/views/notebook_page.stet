@@ -1,6 +1,6 @@
 // The notebook: what each food may be worth, every set of tastes that's left, and the clues.
 import ../food { Food, Mix, Tastes, all_tastes, taste_scale }
-import ../notebook { Sighting }
+import ../notebook { Clue }
 import ../round { Move, Round }
 import ../stacks { Ears }
 import ../words { signed }
@@ -29,13 +29,13 @@ pub view NotebookPage(round: Round, on.move: Move) {
     </section>
     <section>
       <h3>"What the ears have said"</h3>
-      if round.notebook.sightings.is_empty() {
+      if round.notebook.clues.is_empty() {
         <p>
           "Nothing yet. Each card that you place adds a clue here, with the food that both stacks share left out."
         </p>
       }
       <ol class="clues">
-        for index, sighting in round.notebook.sightings key index { <Clue sighting={sighting}/> }
+        for index, clue in round.notebook.clues key index { <ClueLine clue={clue}/> }
       </ol>
     </section>
   </aside>
@@ -65,9 +65,9 @@ table comparison(ears: Ears) -> Str {
   :right => "<"
 }
 
-view Clue(sighting: Sighting) {
-  live stacks = sighting.stacks.simplified()
-  live sign = comparison(sighting.ears)
+view ClueLine(clue: Clue) {
+  live stacks = clue.stacks.simplified()
+  live sign = comparison(clue.ears)
 
   <li>
     <span class="sr-only">"{@stacks.left.describe()} {@sign} {@stacks.right.describe()}"</span>

@@ -7,7 +7,7 @@ text { font-size: 9px; text-anchor: middle }
 .ruling { stroke: var(--rule) }
 
 rect { fill: transparent }
-.ready { cursor: pointer }
+.clickable { cursor: pointer }
 .hunch { fill: var(--hunch); stroke: var(--pen); stroke-width: 1.5; border: 1.5px solid var(--pen); border-radius: 2px; background: var(--hunch) }
 .solid { fill: var(--pen); stroke: var(--pen); background: var(--pen) }
 .hollow { fill: var(--paper); stroke: var(--faint-ink); border: 1px solid }

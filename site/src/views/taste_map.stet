@@ -33,7 +33,7 @@ pub view TasteMap(round: Round, on.move: Move) {
           <g
             role="presentation"
             class="dot"
-            class.ready={round.allows(move_for_dot(round, tastes))}
+            class.clickable={round.allows(move_for_dot(round, tastes))}
             data-tip={describe(tastes)}
             transform="translate({across(tastes.hay)} {down(tastes.carrots)})"
             on.click={on.move(move_for_dot(round, tastes))}

@@ -4,8 +4,8 @@ import ../round { Round }
 import ../words { lean }
 
 pub view Trail(round: Round, tastes: Tastes) {
-  live differences = round.notebook.sightings.map(sighting => sighting.stacks.difference(tastes))
-  live apart = round.notebook.sightings.map(sighting => sighting.stacks.apart(tastes))
+  live differences = round.notebook.clues.map(clue => clue.stacks.difference(tastes))
+  live apart = round.notebook.clues.map(clue => clue.stacks.apart(tastes))
   live reach = max(round.patience + 2, @apart.max() else 0)
   live edge = 90 * round.patience / @reach
   live row_height = 140 / max(@differences.size, 5)

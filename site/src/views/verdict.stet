@@ -45,15 +45,15 @@ view TasteList(tastes: Tastes) {
 }
 
 view Onward() {
-  var is_ready = false
+  var takes_clicks = false
   live index = Int(game.donkey)
   live his_round = game.rival_rounds[@index]
   live his_total = game.rival_rounds[..@index + 1].sum(round => round.winnings())
 
   // The button can appear under the pointer, and a double click or tap mustn't skip the verdict.
-  task get_ready {
+  task wait_out_double_click {
     await sleep(400ms)
-    @is_ready = true
+    @takes_clicks = true
   }
 
   <div class="onward">
@@ -65,7 +65,7 @@ view Onward() {
       </p>
     }
     <strong class="standing">"You {game.current.purse()} · Buridan {@his_total}"</strong>
-    <button class="gold" on.click={if @is_ready { player.ask(:go_on) }}>
+    <button class="gold" on.click={if @takes_clicks { player.ask(:go_on) }}>
       if game.donkey.next() is some(next) { "Meet {next.title}" } else { "See the results" }
     </button>
   </div>

@@ -1,5 +1,4 @@
-// The note on each rung of the ladder, which tells its card's story as far as the player may know
-// it.
+// The note on each rung of the ladder, which tells as much of its card as the player may know.
 import ./odds { past_odds }
 import ./round { Round }
 
@@ -26,13 +25,13 @@ pub fn note(round: Round, index: Size) -> Text {
 // is over it's none unless every solid dot gives the same figure.
 pub fn known_apart(round: Round, index: Size) -> Int? {
   require index < round.turns.size
-  spec then = round.notebook.sightings[index].stacks
+  spec then = round.notebook.clues[index].stacks
   claim if result is some(apart) { apart == round.true_apart(then) }
   claim (result is not none)
     == (round.is_over()
       or every tastes in round.solid_dots() { then.apart(tastes) == round.true_apart(then) })
 
-  stacks = round.notebook.sightings[index].stacks
+  stacks = round.notebook.clues[index].stacks
   if round.revealed_tastes() is some(tastes) { return stacks.apart(tastes) }
   figures = round.solid_dots().map(tastes => stacks.apart(tastes))
   if figures.all(apart => apart == figures[0]) { figures[0] } else { none }
