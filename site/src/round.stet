@@ -231,20 +231,22 @@ fn Round.can_choose_hunch(self) -> Bool {
 
 // This is the only way to change a round. A move that isn't allowed does nothing.
 pub fn Round.play(edit self, move: Move) {
+  // No move changes the deal, or a round that's over.
   claim @tastes == old @tastes and @patience == old @patience and @stake == old @stake
   claim @deck == old @deck
   claim if old @is_over() or not old @allows(move) { identical(self, old self) }
 
+  // A card is drawn just when the player asks, and then it has to be placed.
   claim if move == :draw and old @phase == :between_cards and old @turns.size < @deck.size {
     @phase == :holding
   }
 
-  // A card that's been drawn has to be placed, so the pot can be banked only before a draw.
+  claim if @phase == :holding and old @phase != :holding { move == :draw }
   claim if old @phase == :holding and move is not :place(_) { @phase == :holding }
-  claim if old @phase == :between_cards and old @pot > 0 and move == :bank { @phase == :banked }
-  claim if move is not :place(_) {
-    @pot == old @pot and @stacks == old @stacks and identical(@notebook, old @notebook)
-  }
+
+  // A peek starts only when it's asked for, and ends with its card.
+  claim @has_peeked
+    == (old @phase == :holding and @phase == :holding and (move == :peek or old @has_peeked))
 
   // The card goes on the chosen side, the notebook sees the ears, and a balanced turn pays.
   claim if move is :place(side) and old @card_in_hand() is some(card) {
@@ -255,15 +257,16 @@ pub fn Round.play(edit self, move: Move) {
       and (@phase == :walked or (@phase == :between_cards and @pot > old @pot))
   }
 
+  // No other move touches the pot, the stacks or the notebook.
+  claim if move is not :place(_) {
+    @pot == old @pot and @stacks == old @stacks and identical(@notebook, old @notebook)
+  }
+
   // The nth card pays 2 × n × the stake, or half of that after a peek, which is what was offered.
   claim if move is :place(_) and old @phase == :holding and @phase != :walked {
     paid = @pot - old @pot
     paid == (if old @has_peeked { 1 } else { 2 }) * @turns.size * @stake and paid == old @pay()
   }
-
-  // A peek starts only when it's asked for, and ends with its card.
-  claim @has_peeked
-    == (old @phase == :holding and @phase == :holding and (move == :peek or old @has_peeked))
 
   // Each placed card is recorded with its side and its pay, and earlier turns never change.
   claim if move is :place(side) and old @card_in_hand() is some(card) {
@@ -273,18 +276,13 @@ pub fn Round.play(edit self, move: Move) {
     @turns == old @turns
   }
 
-  // Nothing is drawn or banked unless the player asks, and an empty pot is never banked.
-  claim if @phase == :holding and old @phase != :holding { move == :draw }
+  // The pot is banked just when the player asks between cards, and never while it's empty.
+  claim if old @phase == :between_cards and old @pot > 0 and move == :bank { @phase == :banked }
   claim if @phase == :banked and old @phase != :banked { move is :bank | :call and @pot > 0 }
 
   // A call is made just when it's asked for with a hunch, and the pot could have been banked.
   claim if not old @is_over() {
     (@call is not none) == (move == :call and old @allows(:bank) and old @hunch is not none)
-  }
-
-  // Nobody who keeps a right hunch has it taken away, or loses by calling it.
-  claim if old @hunch == @tastes and move is not :choose_hunch(_) | :clear_hunch {
-    @hunch == @tastes and @call != :wrong
   }
 
   // Only a solid dot can be chosen, and with a card in hand only if there's no hunch yet. A hunch
@@ -298,13 +296,18 @@ pub fn Round.play(edit self, move: Move) {
     else => old @hunch
   }
 
+  // Choosing or clearing a hunch changes nothing else.
+  claim if move is :choose_hunch(_) | :clear_hunch { @is_same_but_for_hunch(old self) }
+
   // The player is told that a hunch was ruled out just until the next move.
   claim if old @allows(move) {
     @has_just_lost_hunch == (move is :place(_) and old @hunch is not none and @hunch is none)
   }
 
-  // Choosing or clearing a hunch changes nothing else.
-  claim if move is :choose_hunch(_) | :clear_hunch { @is_same_but_for_hunch(old self) }
+  // Nobody who keeps a right hunch has it taken away, or loses by calling it.
+  claim if old @hunch == @tastes and move is not :choose_hunch(_) | :clear_hunch {
+    @hunch == @tastes and @call != :wrong
+  }
 
   if not @allows(move) { return }
   @has_just_lost_hunch = false
