@@ -8,8 +8,6 @@ const fairs_kept = 20
 data SavedFair { number: FairNumber, steps: List<Step> }
 SavedFair is Json
 
-fn has_moves(saved: SavedFair) -> Bool { not saved.steps.is_empty() }
-
 // The fair that was played most recently comes last.
 pub type Diary { fairs: List<SavedFair> = [], pub readonly best: Int = 0 }
 pub Diary is Json
@@ -65,22 +63,16 @@ pub fn Diary.record(edit self, fair: Fair) {
 
   // The others that have moves stay as they were, but the oldest makes way for a twenty-first.
   claim {
-    others = (old @fairs).filter(saved => saved.number != fair.number and has_moves(saved))
+    others =
+      (old @fairs).filter(saved => saved.number != fair.number and not saved.steps.is_empty())
     has_room = others.size < 20 or @steps_of(fair.number).is_empty()
     @fairs[..@fairs.size - 1] == if has_room { others } else { others[1..] }
-  }
-
-  // Nobody loses their moves in a fair while fewer than twenty fairs with moves are kept.
-  claim if @fairs.count(saved => not saved.steps.is_empty()) < 20 {
-    every saved in old @fairs {
-      saved.steps.is_empty() or saved.number == fair.number or @fairs.has(saved)
-    }
   }
 
   known = @steps_of(fair.number)
   is_behind = known.size > fair.steps.size and known[..fair.steps.size] == fair.steps
   steps = if is_behind { known } else { fair.steps }
-  @fairs.retain(saved => saved.number != fair.number and has_moves(saved))
+  @fairs.retain(saved => saved.number != fair.number and not saved.steps.is_empty())
   @fairs.push(SavedFair { number: fair.number, steps })
   if @fairs.size > fairs_kept and not steps.is_empty() { _ = @fairs.remove(0) }
   if fair.is_over() { @best = max(@best, fair.purse()) }
