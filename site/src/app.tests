@@ -1,5 +1,5 @@
 import test_tabs { BrowserTab, css, open_tab, wait }
-import ./playing { deal, leave_verdict, open_fair_one, play_fair, text_of, winning_sides }
+import ./playing { deal, leave_verdict, open_fair_one, play_fair, text_of, bold_sides }
 
 with test_tabs
 
@@ -118,7 +118,7 @@ test "on the narrowest phone, no screen's text or buttons run past its edge" {
   set_time_limit(300s)
   tab = open_fair_one()
   tab.resize(320, 568)
-  deal(tab, winning_sides[0])
+  deal(tab, bold_sides[0])
   expect_text_within(tab, ".stage")
   expect_text_within(tab, "aside")
   for button in ["How to play", "New fair"] {
@@ -130,14 +130,14 @@ test "on the narrowest phone, no screen's text or buttons run past its edge" {
   tab.click("Bank the pot")
   expect_text_within(tab, ".stage")
   leave_verdict(tab)
-  deal(tab, winning_sides[1])
+  deal(tab, bold_sides[1])
   for button in ["Next hunch", "Call it"] {
     tab.click(button)
     expect_text_within(tab, ".stage")
   }
 
   leave_verdict(tab)
-  play_fair(tab, winning_sides[2..])
+  play_fair(tab, bold_sides[2..])
   expect_text_within(tab, ".results")
 }
 

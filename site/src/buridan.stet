@@ -42,7 +42,7 @@ fn play(take round: Round) -> Round {
   }
 }
 
-// He never guesses, so he peeks at every card and takes half pay.
+// He peeks at every card, and so takes half pay.
 pub fn next_move(round: Round) -> Move {
   // He calls in place of banking just when one or two solid dots are left, and calls the first.
   claim if result == :bank { round.solid_dots().size > 2 }
@@ -54,8 +54,8 @@ pub fn next_move(round: Round) -> Move {
   if round.card_in_hand() is some(card) { return :place(safer_side(round, card)) }
   if round.allows(:draw) and is_worth_drawing(round) { return :draw }
   if round.solid_dots().size > 2 { return :bank }
-  guess = first_solid_dot(round)
-  if round.hunch == guess { :call } else { :choose_hunch(guess) }
+  hunch = first_solid_dot(round)
+  if round.hunch == hunch { :call } else { :choose_hunch(hunch) }
 }
 
 // Whether one more card would leave him with more, on average, than banking now.

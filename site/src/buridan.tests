@@ -2,7 +2,7 @@ import ./donkeys { Donkey }
 import ./fair { FairNumber, deal_round }
 import ./food { Tastes }
 
-pub fn first_pot(number: FairNumber) -> Int { play(deal_round(number, :clover)).winnings() }
+pub fn first_winnings(number: FairNumber) -> Int { play(deal_round(number, :clover)).winnings() }
 
 test "he plays fair 1 as a separate model of him did" {
   rounds = Donkey.all.map(donkey => play(deal_round(1, donkey)))

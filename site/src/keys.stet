@@ -6,6 +6,8 @@ import ./sheets
 
 pub type Shortcut = ask(Request) | next_hunch | help
 
+// This never changes, but as a constant it stops the proofs of app.stet's claims, which get stuck
+// on its keys.
 pub live commands: List<Command<Shortcut>> = [
   Command { id: :ask(:move(:draw)), label: "Draw a card", keys: "d" },
   Command { id: :ask(:move(:place(:left))), label: "Add it to the left", keys: "left" },

@@ -79,8 +79,9 @@ pub fn middle_of(tab: BrowserTab, selector: Str) -> F64 {
   box.x + box.width / 2.0
 }
 
-// In fair 1 these bank 110, 60, 36 and 150, and then Duchess walks.
-pub const winning_sides: List<Text> = ["LLLLRLRRRL", "LLLLL", "LRL", "LLLLR", "LLR"]
+// In fair 1 these bank 110, 60, 36 and 150, and then Duchess walks. That's 356 to Buridan's 452, so
+// they beat him only with a call in the first round.
+pub const bold_sides: List<Text> = ["LLLLRLRRRL", "LLLLL", "LRL", "LLLLR", "LLR"]
 
 // Deals each donkey its cards, banks if it's still there, and goes on, which after the fifth opens
 // the results. In as many rounds as `calls` says, from the first, it calls the first solid dot

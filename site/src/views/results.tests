@@ -1,5 +1,5 @@
 import test_tabs { css }
-import ../playing { deal, leave_verdict, open_fair_one, play_fair, text_of, winning_sides }
+import ../playing { deal, leave_verdict, open_fair_one, play_fair, text_of, bold_sides }
 
 with test_tabs
 
@@ -8,7 +8,7 @@ expect placing(240, 240) == :tied
 test "a bold fair beats Buridan, and the results list each round" {
   set_time_limit(120s)
   tab = open_fair_one()
-  play_fair(tab, winning_sides, calls: 1)
+  play_fair(tab, bold_sides, calls: 1)
   expect tab.is_visible("You beat Buridan!")
   expect text_of(tab, ".totals") == "You banked 466 coins to his 452, on the same cards."
   expect text_of(tab, "tbody td:nth-child(2)")
@@ -58,6 +58,6 @@ test "Buridan's scores aren't cut off on a phone" {
   set_time_limit(120s)
   tab = open_fair_one()
   tab.resize(each(320, 360), 700)
-  play_fair(tab, winning_sides, calls: 1)
+  play_fair(tab, bold_sides, calls: 1)
   expect tab.bounding_box(css("table")).width <= tab.bounding_box(css(".results")).width
 }

@@ -1,5 +1,5 @@
 import test_tabs { css, wait }
-import ../buridan { first_pot }
+import ../buridan { first_winnings }
 import ../playing { deal, leave_verdict, open_fair, open_fair_one, random_numbers, text_of }
 
 with test_tabs
@@ -91,7 +91,7 @@ test "Buridan plays a new fair's own cards" {
   for button in ["Bank the pot", "New fair", "Leave"] { tab.click(button) }
   deal(tab, "L")
   tab.click("Bank the pot")
-  his = first_pot(random_numbers[0])
-  expect tab.address() == "/?fair={random_numbers[0]}" and his != first_pot(1)
+  his = first_winnings(random_numbers[0])
+  expect tab.address() == "/?fair={random_numbers[0]}" and his != first_winnings(1)
   expect text_of(tab, ".standing") == "You 2 · Buridan {his}"
 }
