@@ -10,6 +10,26 @@ test "the first donkey stands between two empty stacks" {
   expect tab.count(css(".donkey.ears-level")) == 1
 }
 
+test "README.md's example plays as it's shown" {
+  tab = open_fair_one()
+  for (keys, selector, shown) in [
+    ("d", ".patience strong, .face p", "Patience 7 | 1 carrot"),
+    ("left", ".pot text, .tally", "2 | 72 of 216 tastes fit the ears"),
+    ("d", ".face p", "1 hay, 1 thistle"),
+    ("left", ".pot text, .tally strong", "6 | 11"),
+    ("d", ".face p", "2 carrots"),
+    ("left", ".pot text", "12"),
+    ("d p", ".chance, .face p", "82% safe | 1 hay, 2 carrots | 100% safe"),
+    ("right", ".pot text", "16"),
+    ("b", ".commentary", "You banked 16 coins, and Clover is still thinking it over."),
+    ("", ".secret li", "Hay +2 | Carrots −1 | Thistles −1"),
+    ("n", ".stage h2, .piece", "Biscuit is in no great hurry"),
+  ] {
+    for key in keys.words() { tab.press(key) }
+    expect text_of(tab, selector) == shown
+  }
+}
+
 test "a card has to be drawn before it's placed, and placed before the next is drawn" {
   tab = open_fair_one()
   expect tab.is_disabled("Add left") and tab.is_disabled("Add right")
