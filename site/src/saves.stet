@@ -38,7 +38,7 @@ pub helper saved_play(on.outside_change, on.ready) {
   task wait_for_diary {
     _ = await Storage.get_file(diary_key)
     read_again()
-    await on.ready()
+    on.ready()
     @is_ready = true
     warn_of_damage()
   }
